@@ -1,0 +1,72 @@
+// Hands out virtual addresses, each of them once. It knows nothing of the bytes behind them, and
+// has no way to take an address back.
+import ./groups { Group, group_count, page_size, slot_size_of }
+
+// Every page is below this one, so that the address of a page's end fits in an Int.
+pub const page_limit = (1 << 51) - 1
+
+// The number of a virtual page. Page 0 is never used, so that a runtime can have 0 as its null.
+pub type Page = Int where 0 <= it <= page_limit
+
+// What's left of the page that a group is filling. The page is open until nothing is left.
+data Remainder { next: Int, end: Int } where 0 <= next <= end
+
+pub type AddressSpace {
+  next_page: Page = 1,
+  remainders: [Remainder; group_count] = [Remainder { next: 0, end: 0 }; group_count],
+}
+
+pub fn AddressSpace.new() -> AddressSpace { AddressSpace {} }
+
+pub fn AddressSpace.pages_left(self) -> Int { page_limit - @next_page }
+
+// Whether the address is below the first page, or may still be handed out.
+pub fn AddressSpace.is_unissued(self, address: Int) -> Bool {
+  address < page_size
+    or address >= @next_page * page_size
+    or @remainders.any(remainder => remainder.next <= address < remainder.end)
+}
+
+// Returns the page that the group's next block will go on, if it has one.
+pub fn AddressSpace.open_page(self, group: Group) -> Page? {
+  remainder = @remainders[group]
+  if remainder.next < remainder.end { remainder.next / page_size } else { none }
+}
+
+// Hands out a run of whole pages, and returns the first.
+pub fn AddressSpace.take_pages(edit self, count: Int) -> Page {
+  require 1 <= count <= @pages_left()
+
+  first = @next_page
+  @next_page += count
+  first
+}
+
+// Gives the group a new page to fill.
+pub fn AddressSpace.open(edit self, group: Group) -> Page {
+  require @pages_left() >= 1
+
+  page = @take_pages(1)
+  @remainders[group] = Remainder { next: page * page_size, end: (page + 1) * page_size }
+  page
+}
+
+// Gives up what's left of the group's page, for good.
+pub fn AddressSpace.close(edit self, group: Group) {
+  @remainders[group] = Remainder { next: 0, end: 0 }
+}
+
+// Hands out the next slot of the group's open page, and closes the page if that was its last.
+pub fn AddressSpace.take_slot(edit self, group: Group) -> Int {
+  require @open_page(group) is not none
+
+  slot_size = slot_size_of(group)
+  address = @remainders[group].next
+  if @remainders[group].end - address >= 2 * slot_size {
+    @remainders[group].next += slot_size
+  } else {
+    @close(group)
+  }
+
+  address
+}
