@@ -1,0 +1,92 @@
+test "a freed block is refused in the same way before and after its page is recycled" {
+  var heap = OnceHeap.new(1)
+  stale = heap.allocate(24, :short)
+  expect heap.is_live(stale) and heap.size_of(stale) == 24
+  heap.free(stale)
+
+  var previous = stale
+  for _ in 0..5000 {
+    address = heap.allocate(24, :short)
+    expect address > previous
+    expect not heap.is_live(stale)
+    expect heap.size_of(stale) fails :dead(stale)
+    expect heap.free(stale) fails :dead(stale)
+    heap.free(address)
+    previous = address
+  }
+}
+
+test "a closed page is recycled by the call that frees its last block" {
+  var heap = OnceHeap.new(4)
+  blocks = List.filled_by(4, _ => heap.allocate(1024, :short))
+  for block in blocks[1..] { heap.free(block) }
+  expect heap.pages_in_use() == 1 and heap.table_parts() == 1
+  heap.free(blocks[0])
+  expect heap.pages_in_use() == 0 and heap.table_parts() == 0
+}
+
+test "an open page waits for its group's next block" {
+  var heap = OnceHeap.new(4)
+  first = heap.allocate(16, :short)
+  heap.free(first)
+  expect heap.pages_in_use() == 1
+  expect heap.allocate(16, :short) == first + 16
+}
+
+test "blocks share a page only if they're alike in size and lifetime" {
+  var heap = OnceHeap.new(4)
+  expect heap.allocate(10, :short) == 0x1000
+  expect heap.allocate(10, :long) == 0x2000
+  expect heap.allocate(100, :short) == 0x3000
+  expect heap.allocate(16, :short) == 0x1010
+  expect heap.live_blocks == 4 and heap.live_bytes == 136
+}
+
+test "an empty block has an address of its own" {
+  var heap = OnceHeap.new(1)
+  first = heap.allocate(0, :short)
+  second = heap.allocate(0, :short)
+  heap.free(first)
+  expect not heap.is_live(first) and heap.size_of(second) == 0
+}
+
+test "an address that was never issued is refused" {
+  var heap = OnceHeap.new(1)
+  _ = heap.allocate(16, :short)
+  address = Address(each(0, -1, 0xfff, 0x1010, 0x2000, Int.min_value(), Int.max_value()))
+  expect not heap.is_live(address)
+  expect heap.free(address) fails :unissued(address)
+}
+
+test "a block can't be freed from its middle" {
+  var heap = OnceHeap.new(1)
+  block = heap.allocate(32, :short)
+  expect heap.free(block + 16) fails :not_block_start(block + 16)
+  expect heap.is_live(block)
+}
+
+test "a full heap refuses a block until a page is recycled" {
+  var heap = OnceHeap.new(1)
+  blocks = List.filled_by(2, _ => heap.allocate(2048, :short))
+  heap.free(blocks[0])
+  expect heap.allocate(2048, :short) fails :out_of_memory
+  heap.free(blocks[1])
+  expect heap.allocate(2048, :short) == 0x2000
+}
+
+// No test could run for long enough, so this one starts just short of the limit.
+test "a heap that runs out of addresses doesn't start again" {
+  var heap = OnceHeap.new(4)
+  _ = heap.space.take_pages(heap.space.pages_left() - 1)
+  for _ in 0..2 { heap.free(heap.allocate(2048, :short)) }
+  expect heap.allocate(2048, :short) fails :out_of_addresses
+}
+
+test "each refusal says what went wrong" {
+  expect "{AccessError.dead(0x1f30)}" == "address 0x1f30 is dead: whatever was there has been freed"
+  expect "{AccessError.unissued(0)}" == "address 0x0 has never been given to a block"
+  expect "{AccessError.not_block_start(0x1001)}" == "address 0x1001 isn't the start of its block"
+  expect "{AllocationError.out_of_addresses}" == "the heap has used up its addresses"
+  expect "{AllocationError.out_of_memory}"
+    == "the heap doesn't have enough free pages for that block"
+}
