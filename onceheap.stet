@@ -45,6 +45,10 @@ pub type AccessError =
   | unissued(Address)
   // `free` was given an address inside a live block, and not the block's own.
   | not_block_start(Address)
+  | out_of_bounds(Overrun)
+
+// An access to `count` bytes at `offset` from `address`, which didn't fit in that live block.
+pub data Overrun { address: Address, offset: Int, count: Int, block: Address, block_size: Int }
 
 AccessError is Shown {
   fn text(self) -> Text {
@@ -52,6 +56,10 @@ AccessError is Shown {
       :dead(address) => "address {address.hex()} is dead: whatever was there has been freed"
       :unissued(address) => "address {address.hex()} has never been given to a block"
       :not_block_start(address) => "address {address.hex()} isn't the start of its block"
+      :out_of_bounds(Overrun { address, offset, count, block, block_size }) => {
+        "can't reach {count.with_noun("byte", "bytes")} at offset {offset} from {address.hex()}: "
+          + "the block at {block.hex()} has {block_size.with_noun("byte", "bytes")}"
+      }
     }
   }
 }
@@ -101,6 +109,24 @@ pub fn OnceHeap.free(edit self, address: Address) fails AccessError {
   @free_small(block)
   @live_blocks -= 1
   @live_bytes -= block.size
+}
+
+// Fills `out` with the bytes at `offset` from the address.
+//
+// Here and in the other accesses, the address picks the block, and may be anywhere in it. The
+// offset can't leave that block, so passing one catches an overrun that adding it to the address
+// might not.
+pub fn OnceHeap.read(self, address: Address, offset: Int, edit out: [u8]) fails AccessError {
+  block = @check_access(address, offset, out.size)
+  at = (Int(address) + offset) % page_size
+  out.copy_from(@region.page(block.frame)[at..at + out.size])
+}
+
+// Copies the bytes to `offset` from the address. If they don't all fit, none is written.
+pub fn OnceHeap.write(edit self, address: Address, offset: Int, bytes: [u8]) fails AccessError {
+  block = @check_access(address, offset, bytes.size)
+  at = (Int(address) + offset) % page_size
+  @region.page(block.frame)[at..at + bytes.size].copy_from(bytes)
 }
 
 // Whether the address belongs to a block that hasn't been freed.
@@ -155,6 +181,16 @@ fn OnceHeap.find_block(self, address: Int) -> Block? {
 
 fn OnceHeap.live_block(self, address: Address) -> Block {
   @find_block(Int(address)) else fail @why_no_block(address)
+}
+
+fn OnceHeap.check_access(self, address: Address, offset: Int, count: Size) -> Block {
+  block = @live_block(address)
+
+  // The offset may be any Int, so it's only compared until it's known to be in range.
+  inside = Int(address) - block.start
+  if -inside <= offset <= block.size - inside - count { return block }
+  overrun = Overrun { address, offset, count, block: Address(block.start), block_size: block.size }
+  fail AccessError.out_of_bounds(overrun)
 }
 
 // The answer doesn't depend on the table, so it's the same before and after a page is recycled.

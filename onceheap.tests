@@ -65,6 +65,45 @@ test "a block can't be freed from its middle" {
   expect heap.is_live(block)
 }
 
+fn OnceHeap.contents(self, block: Address) -> List<u8> {
+  var bytes = List.filled(@size_of(block), u8(0xee))
+  @read(block, 0, edit bytes)
+  bytes
+}
+
+test "what's written is read back, from the block's address or from inside it" {
+  var heap = OnceHeap.new(1), word = [u8(0); 3]
+  block = heap.allocate(7, :short)
+  heap.write(block, 1, "otter")
+  expect heap.contents(block) == concat([[0], "otter", [0]])
+  heap.read(block + 4, -1, edit word)
+  expect word[..] == "ter".bytes
+}
+
+test "a stale address can't reach the block that got its bytes" {
+  var heap = OnceHeap.new(1), out = [u8(0); 4]
+  blocks = List.filled_by(2, _ => heap.allocate(2048, :short))
+  heap.write(blocks[0], 0, "gull")
+  for block in blocks { heap.free(block) }
+  fresh = heap.allocate(2048, :short)
+
+  stale = blocks[0] + each(0, 1, 2047)
+  offset = each(0, Int(fresh - stale))
+  expect heap.write(stale, offset, "oops") fails :dead(stale)
+  expect heap.read(stale, offset, edit out) fails :dead(stale)
+  expect heap.contents(fresh).all(byte => byte == 0)
+}
+
+test "an access has to fit the size that was asked for, and not just the slot" {
+  var heap = OnceHeap.new(1)
+  blocks = List.filled_by(3, _ => heap.allocate(10, :short))
+  offset = each(-16, -1, 9, 10, 16, Int.min_value(), Int.max_value())
+  expect heap.write(blocks[1], offset, "hi") fails :out_of_bounds(_)
+  expect blocks.all(block => heap.contents(block).all(byte => byte == 0))
+  expect heap.write(blocks[1], 8, "hi") succeeds
+  expect heap.write(blocks[1], 10, "") succeeds
+}
+
 test "a full heap refuses a block until a page is recycled" {
   var heap = OnceHeap.new(1)
   blocks = List.filled_by(2, _ => heap.allocate(2048, :short))
@@ -83,6 +122,10 @@ test "a heap that runs out of addresses doesn't start again" {
 }
 
 test "each refusal says what went wrong" {
+  overrun = Overrun { address: 0x1004, offset: 6, count: 1, block: 0x1000, block_size: 10 }
+  expect "{AccessError.out_of_bounds(overrun)}"
+    == "can't reach 1 byte at offset 6 from 0x1004: the block at 0x1000 has 10 bytes"
+
   expect "{AccessError.dead(0x1f30)}" == "address 0x1f30 is dead: whatever was there has been freed"
   expect "{AccessError.unissued(0)}" == "address 0x0 has never been given to a block"
   expect "{AccessError.not_block_start(0x1001)}" == "address 0x1001 isn't the start of its block"
