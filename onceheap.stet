@@ -8,11 +8,9 @@ pub module
 
 import hint
 import ./heap/addresses { AddressSpace, Page }
-import ./heap/groups { Group, group_count, group_of }
+import ./heap/groups { Group, SmallSize, group_count, group_of, max_small_size }
 import ./heap/page_table { PageTable }
 import ./heap/region { Block, Region }
-
-pub type SmallSize = groups.SmallSize
 
 pub const page_size = groups.page_size
 
@@ -27,11 +25,12 @@ pub type Lifetime = groups.Lifetime
 // an address only means something to the heap that issued it. No block is ever at 0.
 pub type Address = distinct Int
 
-pub type AllocationError = out_of_memory | out_of_addresses
+pub type AllocationError = negative_size(Int) | out_of_memory | out_of_addresses
 
 AllocationError is Shown {
   fn text(self) -> Text {
     match self {
+      :negative_size(size) => "a block can't have {size} bytes"
       :out_of_memory => "the heap doesn't have enough free pages for that block"
       :out_of_addresses => "the heap has used up its addresses"
     }
@@ -93,9 +92,16 @@ pub fn OnceHeap.new(page_count: PageCount) -> OnceHeap {
 }
 
 // Makes a block of `size` zero bytes, at an address that this heap has never issued before.
-pub fn OnceHeap.allocate(edit self, size: SmallSize, lifetime: Lifetime) -> Address
+pub fn OnceHeap.allocate(edit self, size: Int, lifetime: Lifetime) -> Address
     fails AllocationError {
-  start = @allocate_small(size, lifetime)
+  if size < 0 { fail :negative_size(size) }
+
+  start = if size <= max_small_size {
+    @allocate_small(size, lifetime)
+  } else {
+    @allocate_large(size)
+  }
+
   @live_blocks += 1
   @live_bytes += size
   Address(start)
@@ -106,7 +112,7 @@ pub fn OnceHeap.free(edit self, address: Address) fails AccessError {
   block = @live_block(address)
   if block.start != Int(address) { fail :not_block_start(address) }
 
-  @free_small(block)
+  if block.size <= max_small_size { @free_small(block) } else { @free_large(block) }
   @live_blocks -= 1
   @live_bytes -= block.size
 }
@@ -118,15 +124,23 @@ pub fn OnceHeap.free(edit self, address: Address) fails AccessError {
 // might not.
 pub fn OnceHeap.read(self, address: Address, offset: Int, edit out: [u8]) fails AccessError {
   block = @check_access(address, offset, out.size)
-  at = (Int(address) + offset) % page_size
-  out.copy_from(@region.page(block.frame)[at..at + out.size])
+  var done = 0
+  while done < out.size {
+    piece = @piece(block, address, offset + done, out.size - done)
+    out[done..done + piece.size].copy_from(piece)
+    done += piece.size
+  }
 }
 
 // Copies the bytes to `offset` from the address. If they don't all fit, none is written.
 pub fn OnceHeap.write(edit self, address: Address, offset: Int, bytes: [u8]) fails AccessError {
   block = @check_access(address, offset, bytes.size)
-  at = (Int(address) + offset) % page_size
-  @region.page(block.frame)[at..at + bytes.size].copy_from(bytes)
+  var done = 0
+  while done < bytes.size {
+    edit piece = @piece(block, address, offset + done, bytes.size - done)
+    piece.copy_from(bytes[done..done + piece.size])
+    done += piece.size
+  }
 }
 
 // Whether the address belongs to a block that hasn't been freed.
@@ -151,6 +165,16 @@ fn OnceHeap.allocate_small(edit self, size: SmallSize, lifetime: Lifetime) -> In
   start
 }
 
+// A large block's pages are consecutive, but its frames needn't be, so any free ones will do.
+fn OnceHeap.allocate_large(edit self, size: Int) -> Int {
+  pages = size.ceil_div(page_size)
+  @make_room(pages)
+  first = @space.take_pages(pages)
+  start = first * page_size
+  for page in first..first + pages { @table.map(page, @region.take_for_large_block(start, size)) }
+  start
+}
+
 fn OnceHeap.open_page(edit self, group: Group) {
   @make_room(1)
   page = @space.open(group)
@@ -172,6 +196,15 @@ fn OnceHeap.free_small(edit self, block: Block) {
   if @space.open_page(@region.group_in(block.frame)) != page { @recycle(page) }
 }
 
+fn OnceHeap.free_large(edit self, block: Block) {
+  first = block.start / page_size
+  for page in first..first + block.size.ceil_div(page_size) {
+    frame = @table.unmap(page)
+    @region.remove_block(frame, block.slot)
+    @region.recycle(frame)
+  }
+}
+
 fn OnceHeap.recycle(edit self, page: Page) { @region.recycle(@table.unmap(page)) }
 
 fn OnceHeap.find_block(self, address: Int) -> Block? {
@@ -191,6 +224,19 @@ fn OnceHeap.check_access(self, address: Address, offset: Int, count: Size) -> Bl
   if -inside <= offset <= block.size - inside - count { return block }
   overrun = Overrun { address, offset, count, block: Address(block.start), block_size: block.size }
   fail AccessError.out_of_bounds(overrun)
+}
+
+// Returns the real bytes for as much of a checked access as is on one page. The block has to be the
+// one that was found at that address.
+fn OnceHeap.piece(self, block: Block, address: Address, offset: Int, count: Size) -> edit [u8] {
+  target = Int(address) + offset
+  frame = if target / page_size == Int(address) / page_size {
+    block.frame
+  } else {
+    @table.frame_of(target / page_size) else panic("all of a live block's pages are mapped")
+  }
+
+  @region.page(frame)[target % page_size..].first_items(count)
 }
 
 // The answer doesn't depend on the table, so it's the same before and after a page is recycled.

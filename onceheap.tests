@@ -104,6 +104,36 @@ test "an access has to fit the size that was asked for, and not just the slot" {
   expect heap.write(blocks[1], 10, "") succeeds
 }
 
+test "a large block is whole though its frames are scattered" {
+  var heap = OnceHeap.new(6)
+  pages = List.filled_by(6, _ => heap.allocate(page_size, :long))
+  for index in [0, 4, 2] { heap.free(pages[index]) }
+  large = heap.allocate(10_000, :short)
+  pattern = List.filled_by(10_000, index => u8(index % 251))
+  heap.write(large, 0, pattern)
+  expect heap.contents(large) == pattern
+  expect [1, 3, 5].all(index => heap.contents(pages[index]).all(byte => byte == 0))
+
+  // This goes back from an address on the third page, to cross from the first to the second.
+  var out = [u8(0); 20]
+  heap.read(large + 9000, -4910, edit out)
+  expect out[..] == pattern[4090..4110]
+  expect heap.read(large, 9981, edit out) fails :out_of_bounds(_)
+  expect heap.free(large + page_size) fails :not_block_start(_)
+
+  heap.free(large)
+  expect heap.pages_in_use() == 3
+  stale = large + each(0, 4096, 9999)
+  expect heap.size_of(stale) fails :dead(stale)
+}
+
+test "one block can fill the region, and an impossible size is refused" {
+  var heap = OnceHeap.new(3)
+  expect heap.allocate(-1, :short) fails :negative_size(-1)
+  expect heap.allocate(each(3 * page_size + 1, Int.max_value()), :short) fails :out_of_memory
+  expect heap.size_of(heap.allocate(3 * page_size, :short)) == 3 * page_size
+}
+
 test "a full heap refuses a block until a page is recycled" {
   var heap = OnceHeap.new(1)
   blocks = List.filled_by(2, _ => heap.allocate(2048, :short))
@@ -129,6 +159,7 @@ test "each refusal says what went wrong" {
   expect "{AccessError.dead(0x1f30)}" == "address 0x1f30 is dead: whatever was there has been freed"
   expect "{AccessError.unissued(0)}" == "address 0x0 has never been given to a block"
   expect "{AccessError.not_block_start(0x1001)}" == "address 0x1001 isn't the start of its block"
+  expect "{AllocationError.negative_size(-1)}" == "a block can't have -1 bytes"
   expect "{AllocationError.out_of_addresses}" == "the heap has used up its addresses"
   expect "{AllocationError.out_of_memory}"
     == "the heap doesn't have enough free pages for that block"

@@ -11,6 +11,10 @@ const max_slots = page_size / alignment
 const reciprocal_bits = 24
 
 // How a frame is cut into slots. `start` is the virtual address of the first.
+//
+// Each of a large block's frames has one slot, which is the whole block and so may start on an
+// earlier page. Its reciprocal is 0, which sends every address there, and it has no use for
+// `group`.
 data Layout { start: Int, slot_size: Size, reciprocal: u32, live_count: u16, group: u8 }
 
 // A live block, and where its record is.
@@ -42,6 +46,13 @@ pub fn Region.take_for_group(edit self, group: Group, start: Int) -> u32 {
   slot_size = slot_size_of(group)
   reciprocal = u32((1 << reciprocal_bits).ceil_div(slot_size))
   @take_frame(Layout { start, slot_size, reciprocal, live_count: 0, group: u8(group) })
+}
+
+// Takes a free frame for one of the pages of a large block, which is live from now on.
+pub fn Region.take_for_large_block(edit self, start: Int, size: Size) -> u32 {
+  frame = @take_frame(Layout { start, slot_size: size, reciprocal: 0, live_count: 0, group: 0 })
+  @add_block(frame, start, size)
+  frame
 }
 
 // The frame is zeroed, so that a new block never shows what a dead one held.
