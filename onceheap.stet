@@ -182,10 +182,33 @@ fn OnceHeap.open_page(edit self, group: Group) {
   @table.map(page, @open_frames[group])
 }
 
-// Makes sure that there are addresses and frames for that many new pages.
+// Makes sure that there are addresses and frames for that many new pages, or changes nothing.
 fn OnceHeap.make_room(edit self, pages: Int) {
-  if pages > @region.free_count { fail AllocationError.out_of_memory }
+  shortfall = pages - @region.free_count
+  if shortfall > 0 and shortfall > @idle_page_count() { fail AllocationError.out_of_memory }
   if pages > @space.pages_left() { fail AllocationError.out_of_addresses }
+  if shortfall > 0 { @recycle_idle_pages() }
+}
+
+// A page is idle if it's open and has no live block. It keeps its frame while there are others to
+// spare, so that a block which comes and goes in a loop doesn't cost a new page each time.
+fn OnceHeap.idle_page(self, group: Group) -> Page? {
+  page = try @space.open_page(group)
+  if @region.is_empty(@open_frames[group]) { page } else { none }
+}
+
+fn OnceHeap.idle_page_count(self) -> Int {
+  var count = 0
+  for group in 0..group_count { count += Int(@idle_page(group) is not none) }
+  count
+}
+
+fn OnceHeap.recycle_idle_pages(edit self) {
+  for group in 0..group_count {
+    page = @idle_page(group) else continue
+    @space.close(group)
+    @recycle(page)
+  }
 }
 
 fn OnceHeap.free_small(edit self, block: Block) {

@@ -143,6 +143,23 @@ test "a full heap refuses a block until a page is recycled" {
   expect heap.allocate(2048, :short) == 0x2000
 }
 
+test "an open page with no live block is given up when its bytes are needed" {
+  var heap = OnceHeap.new(3)
+  kept = heap.allocate(16, :long)
+  stale = heap.allocate(16, :short)
+  heap.free(stale)
+  heap.free(heap.allocate(100, :short))
+
+  // Giving them up wouldn't be enough here, so they stay.
+  expect heap.allocate(3 * page_size, :short) fails :out_of_memory
+  expect heap.pages_in_use() == 3
+
+  heap.free(heap.allocate(2 * page_size, :short))
+  expect heap.pages_in_use() == 1 and heap.is_live(kept)
+  expect heap.size_of(stale) fails :dead(stale)
+  expect heap.allocate(16, :short) == 0x6000
+}
+
 // No test could run for long enough, so this one starts just short of the limit.
 test "a heap that runs out of addresses doesn't start again" {
   var heap = OnceHeap.new(4)
