@@ -1,0 +1,173 @@
+// Runs the heap beside a plain version that remembers every block there has ever been. It sees only
+// what a user of the package would.
+import onceheap { AccessError, Address, Lifetime, OnceHeap, page_size }
+import random
+
+data ModelBlock { start: Int, lifetime: Lifetime, bytes: List<u8>, is_live: Bool = true }
+
+// An empty block still has one address.
+fn ModelBlock.end(self) -> Int { @start + max(@bytes.size, 1) }
+
+fn ModelBlock.pages(self) -> List<Int> {
+  first = @start / page_size
+  List.filled_by((@end() - 1) / page_size - first + 1, index => first + index)
+}
+
+type Run { heap: OnceHeap, blocks: List<ModelBlock> = [], writes: Int = 0 }
+
+fn Run.live(self) -> List<ModelBlock> { @blocks.filter(block => block.is_live) }
+
+fn Run.held_pages(self) -> Set<Int> { Set.of(@live().flat_map(block => block.pages())) }
+
+fn Run.allocate(edit self, size: Int, lifetime: Lifetime) {
+  pages_before = @heap.pages_in_use()
+  address = @heap.allocate(size, lifetime) catch e {
+    expect e == :out_of_memory and @heap.pages_in_use() == pages_before
+    expect max(size.ceil_div(page_size), 1) > @heap.page_count - @held_pages().size
+    return
+  }
+
+  block = ModelBlock { start: Int(address), lifetime, bytes: List.filled(size, u8(0)) }
+  expect block.start > 0 and block.start % 16 == 0
+  expect @blocks.all(other => other.end() <= block.start or block.end() <= other.start)
+
+  // It either follows blocks of its lifetime on their page, or is above every earlier block.
+  neighbors = @blocks.filter(other => other.pages().has(block.start / page_size))
+  expect neighbors.all(other => other.lifetime == lifetime and other.start < block.start)
+  expect not neighbors.is_empty() or @blocks.all(other => other.start < block.start)
+  @blocks.push(block)
+}
+
+fn Run.free(edit self, index: Int) {
+  address = Address(@blocks[index].start)
+  if @blocks[index].is_live {
+    @heap.free(address)
+    @blocks[index].is_live = false
+  } else {
+    expect @heap.free(address) fails :dead(address)
+  }
+}
+
+// Writes `count` bytes at a position in the block, by way of one of its addresses, and reads them.
+fn Run.access(edit self, index: Int, through: Int, position: Int, count: Int) {
+  edit block = @blocks[index]
+  inside = through % (block.end() - block.start)
+  address = Address(block.start + inside)
+  offset = position - inside
+  @writes += 1
+  bytes = List.filled_by(count, at => u8(1 + (@writes + at) % 251))
+  var out = List.filled(count, u8(0))
+  if not block.is_live {
+    expect @heap.write(address, offset, bytes) fails :dead(address)
+    expect @heap.read(address, offset, edit out) fails :dead(address)
+  } else if position < 0 or position + count > block.bytes.size {
+    expect @heap.write(address, offset, bytes) fails :out_of_bounds(_)
+    expect @heap.read(address, offset, edit out) fails :out_of_bounds(_)
+  } else {
+    @heap.write(address, offset, bytes)
+    block.bytes[position..position + count].copy_from(bytes)
+    @heap.read(address, offset, edit out)
+    expect out == bytes
+  }
+}
+
+fn Run.compare(self) {
+  for block in @blocks {
+    for address in [Address(block.start), Address(block.end() - 1)] {
+      expect @heap.is_live(address) == block.is_live
+      if block.is_live {
+        expect @heap.size_of(address) == block.bytes.size
+      } else {
+        expect @heap.size_of(address) fails :dead(address)
+      }
+    }
+  }
+
+  live = @live()
+  for block in live {
+    var out = List.filled(block.bytes.size, u8(0xee))
+    @heap.read(Address(block.start), 0, edit out)
+    expect out == block.bytes
+  }
+
+  expect @heap.live_blocks == live.size and @heap.live_bytes == live.sum(block => block.bytes.size)
+
+  // The pages in use are just those that live blocks hold, and those that are open.
+  var pages = @held_pages()
+  pages.extend(@blocks.map(block => block.start / page_size).filter(page => @is_open(page)))
+  expect @heap.pages_in_use() == pages.size
+  expect @heap.table_parts() == Set.of(pages.keys().map(page => page / 16)).size
+}
+
+// A page is open if the heap hasn't yet reached its last address.
+fn Run.is_open(self, page: Int) -> Bool {
+  _ = @heap.size_of(Address((page + 1) * page_size - 1)) catch e { return e is :unissued(_) }
+  false
+}
+
+// Few sizes, so that pages fill up. They're on both sides of the edges between kinds of block.
+const sizes = [0, 1, 16, 17, 1024, 1025, 1360, 2047, 2048, 2049, 4096, 4097, 9000]
+
+type Step = allocate(u8, Lifetime) | free(u8) | access(u8, u16, u16, u8)
+
+type SmallHeap = Int where 1 <= it <= 8
+
+test "any few steps agree with the plain version" (page_count: SmallHeap, steps: List<Step>) {
+  var run = Run { heap: OnceHeap.new(page_count) }
+  run.allocate(24, :short)
+  for step in steps {
+    match step {
+      :allocate(pick, lifetime) => run.allocate(sizes[Int(pick) % sizes.size], lifetime)
+      :free(pick) => run.free(Int(pick) % run.blocks.size)
+      :access(pick, through, position, count) => {
+        run.access(Int(pick) % run.blocks.size, through, Int(position) - 2, count)
+      }
+    }
+
+    run.compare()
+  }
+}
+
+// Generated lists are too short to go around the region many times, which this does.
+test "a long run agrees with the plain version" {
+  set_time_limit(120s)
+  seed = each(0..4)
+  var rng = random.new(seed), run = Run { heap: OnceHeap.new(each(3, 24)) }
+  run.allocate(24, :short)
+  for step in 0..1500 {
+    lifetime = Lifetime.all[rng.below(3)]
+    index = rng.below(run.blocks.size)
+    size = run.blocks[index].bytes.size
+    match rng.below(8) {
+      0 | 1 => run.allocate(sizes[rng.below(sizes.size)], lifetime)
+      2 => run.allocate(rng.below(2100), lifetime)
+      3..=5 => run.free(run.live_from(index))
+      6 => run.access(index, rng.below(10_000), rng.below(size + 4) - 2, rng.below(9))
+      else => {
+        live = run.live_from(index)
+        run.access(live, rng.below(10_000), 0, run.blocks[live].bytes.size)
+      }
+    }
+
+    if step % 25 == 24 { run.compare() }
+  }
+
+  expect run.blocks.any(block => block.start > 5 * run.heap.page_count * page_size)
+}
+
+// Returns the first live block from that index on, or the same index if there isn't one.
+fn Run.live_from(self, index: Int) -> Int {
+  index + (@blocks[index..].find_where(block => block.is_live) else 0)
+}
+
+// The plain version asks the heap which pages are open, so this checks that they close on time.
+test "a page closes with the last block that fits on it, whatever the size" {
+  for size in 0..=page_size {
+    var measured = OnceHeap.new(2), fits = 0
+    while Int(measured.allocate(size, :medium)) < 2 * page_size { fits += 1 }
+
+    var heap = OnceHeap.new(1)
+    for block in List.filled_by(fits, _ => heap.allocate(size, :medium)) { heap.free(block) }
+    expect heap.pages_in_use() == 0 and heap.table_parts() == 0
+  }
+}
