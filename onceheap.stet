@@ -143,6 +143,36 @@ pub fn OnceHeap.write(edit self, address: Address, offset: Int, bytes: [u8]) fai
   }
 }
 
+pub fn OnceHeap.load_byte(self, address: Address, offset: Int) -> u8 fails AccessError {
+  @piece(@check_access(address, offset, 1), address, offset, 1)[0]
+}
+
+pub fn OnceHeap.store_byte(edit self, address: Address, offset: Int, value: u8) fails AccessError {
+  block = @check_access(address, offset, 1)
+  @piece(block, address, offset, 1)[0] = value
+}
+
+// Reads eight bytes, lowest first, at any offset. That's enough to hold an Address.
+pub fn OnceHeap.load_int(self, address: Address, offset: Int) -> Int fails AccessError {
+  piece = @piece(@check_access(address, offset, 8), address, offset, 8)
+  if piece.size == 8 { return Int.wrap(piece.load_le64(0)) }
+
+  // It crosses from one page to the next.
+  var bytes = [u8(0); 8]
+  @read(address, offset, edit bytes)
+  Int.wrap(bytes.load_le64(0))
+}
+
+pub fn OnceHeap.store_int(edit self, address: Address, offset: Int, value: Int) fails AccessError {
+  block = @check_access(address, offset, 8)
+  edit piece = @piece(block, address, offset, 8)
+  if piece.size == 8 {
+    piece.store_le64(0, u64.wrap(value))
+  } else {
+    @write(address, offset, u64.wrap(value).le_bytes())
+  }
+}
+
 // Whether the address belongs to a block that hasn't been freed.
 pub fn OnceHeap.is_live(self, address: Address) -> Bool { @find_block(Int(address)) is not none }
 

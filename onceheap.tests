@@ -127,6 +127,35 @@ test "a large block is whole though its frames are scattered" {
   expect heap.size_of(stale) fails :dead(stale)
 }
 
+test "a number is stored lowest byte first, even across two pages" (value: Int) {
+  var heap = OnceHeap.new(2)
+  block = heap.allocate(4104, :short)
+  offset = each(0, 3, 4088, 4089, 4095, 4096)
+  heap.store_int(block, offset, value)
+  expect heap.load_int(block, offset) == value
+  expect heap.contents(block)[offset..offset + 8] == u64.wrap(value).le_bytes()[..]
+
+  heap.store_byte(block, offset + 7, 0x80)
+  expect heap.load_byte(block, offset + 7) == 0x80 and heap.load_int(block, offset) < 0
+}
+
+test "loads and stores are refused as reads and writes are" {
+  var heap = OnceHeap.new(2)
+  size = each(12, 5000)
+  block = heap.allocate(size, :short)
+  expect heap.load_byte(block, each(-1, size)) fails :out_of_bounds(_)
+  expect heap.store_byte(block, each(-1, size), 1) fails :out_of_bounds(_)
+  expect heap.load_int(block, each(-1, size - 7)) fails :out_of_bounds(_)
+  expect heap.store_int(block, each(-1, size - 7), 1) fails :out_of_bounds(_)
+  expect heap.load_byte(block, size - 1) == 0 and heap.load_int(block, size - 8) == 0
+
+  heap.free(block)
+  expect heap.load_byte(block, 0) fails :dead(block)
+  expect heap.store_byte(block, 0, 1) fails :dead(block)
+  expect heap.load_int(block, 0) fails :dead(block)
+  expect heap.store_int(block, 0, 1) fails :dead(block)
+}
+
 test "one block can fill the region, and an impossible size is refused" {
   var heap = OnceHeap.new(3)
   expect heap.allocate(-1, :short) fails :negative_size(-1)
