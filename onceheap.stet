@@ -187,7 +187,7 @@ pub fn OnceHeap.pages_in_use(self) -> Int { @page_count - @region.free_count }
 // How many parts the page table has now. It's never more than pages_in_use.
 pub fn OnceHeap.table_parts(self) -> Int { @table.leaves_in_use }
 
-fn OnceHeap.allocate_small(edit self, size: SmallSize, lifetime: Lifetime) -> Int {
+inline fn OnceHeap.allocate_small(edit self, size: SmallSize, lifetime: Lifetime) -> Int {
   group = group_of(size, lifetime)
   if @space.open_page(group) is none { @open_page(group) }
   start = @space.take_slot(group)
@@ -241,7 +241,7 @@ fn OnceHeap.recycle_idle_pages(edit self) {
   }
 }
 
-fn OnceHeap.free_small(edit self, block: Block) {
+inline fn OnceHeap.free_small(edit self, block: Block) {
   @region.remove_block(block.frame, block.slot)
   if not @region.is_empty(block.frame) { return }
 
@@ -260,16 +260,16 @@ fn OnceHeap.free_large(edit self, block: Block) {
 
 fn OnceHeap.recycle(edit self, page: Page) { @region.recycle(@table.unmap(page)) }
 
-fn OnceHeap.find_block(self, address: Int) -> Block? {
+inline fn OnceHeap.find_block(self, address: Int) -> Block? {
   if address < 0 { return none }
   @region.block_at(try @table.frame_of(address / page_size), address)
 }
 
-fn OnceHeap.live_block(self, address: Address) -> Block {
+inline fn OnceHeap.live_block(self, address: Address) -> Block {
   @find_block(Int(address)) else fail @why_no_block(address)
 }
 
-fn OnceHeap.check_access(self, address: Address, offset: Int, count: Size) -> Block {
+inline fn OnceHeap.check_access(self, address: Address, offset: Int, count: Size) -> Block {
   block = @live_block(address)
 
   // The offset may be any Int, so it's only compared until it's known to be in range.
@@ -281,15 +281,22 @@ fn OnceHeap.check_access(self, address: Address, offset: Int, count: Size) -> Bl
 
 // Returns the real bytes for as much of a checked access as is on one page. The block has to be the
 // one that was found at that address.
-fn OnceHeap.piece(self, block: Block, address: Address, offset: Int, count: Size) -> edit [u8] {
+inline fn OnceHeap.piece(
+  self,
+  block: Block,
+  address: Address,
+  offset: Int,
+  count: Size,
+) -> edit [u8] {
   target = Int(address) + offset
-  frame = if target / page_size == Int(address) / page_size {
-    block.frame
-  } else {
-    @table.frame_of(target / page_size) else panic("all of a live block's pages are mapped")
-  }
+  is_same_page = (target ^ Int(address)) < page_size
+  frame = if is_same_page { block.frame } else { @frame_behind(target) }
+  @region.page(frame)[target & (page_size - 1)..].first_items(count)
+}
 
-  @region.page(frame)[target % page_size..].first_items(count)
+fn OnceHeap.frame_behind(self, address: Int) -> u32 {
+  hint.no_inline()
+  @table.frame_of(address / page_size) else panic("all of a live block's pages are mapped")
 }
 
 // The answer doesn't depend on the table, so it's the same before and after a page is recycled.

@@ -42,7 +42,7 @@ pub fn PageTable.new(frame_count: FrameCount) -> PageTable {
   }
 }
 
-pub fn PageTable.frame_of(self, page: Page) -> u32? {
+pub inline fn PageTable.frame_of(self, page: Page) -> u32? {
   frame = @leaves[try @find_leaf(page / leaf_size)].frames[page % leaf_size]
   if frame == nothing { none } else { frame }
 }

@@ -21,7 +21,7 @@ data Layout { start: Int, slot_size: Size, reciprocal: u32, live_count: u16, gro
 pub data Block { start: Int, size: Int, frame: u32, slot: Int }
 
 pub type Region {
-  bytes: List<u8>,
+  pages: List<[u8; page_size]>,
   layouts: List<Layout>,
   // A slot's mark is 0 if it has no live block, and otherwise one more than the block's padding.
   marks: List<[u8; max_slots]>,
@@ -33,7 +33,7 @@ pub type Region {
 pub fn Region.new(frame_count: FrameCount) -> Region {
   unused = Layout { start: 0, slot_size: 0, reciprocal: 0, live_count: 0, group: 0 }
   Region {
-    bytes: List.filled(frame_count * page_size, u8(0)),
+    pages: List.filled(frame_count, [u8(0); page_size]),
     layouts: List.filled(frame_count, unused),
     marks: List.filled(frame_count, [u8(0); max_slots]),
     free_frames: List.filled_by(frame_count, index => u32(frame_count - 1 - index)),
@@ -72,7 +72,7 @@ pub fn Region.recycle(edit self, frame: u32) {
   @free_count += 1
 }
 
-pub fn Region.page(self, frame: u32) -> edit [u8] { @bytes.chunk(frame, page_size) }
+pub fn Region.page(self, frame: u32) -> edit [u8] { @pages[frame][..] }
 
 pub fn Region.is_empty(self, frame: u32) -> Bool { @layouts[frame].live_count == 0 }
 
@@ -90,7 +90,7 @@ pub fn Region.remove_block(edit self, frame: u32, slot: Int) {
 }
 
 // Returns the live block whose slot has that address, given the frame behind the address's page.
-pub fn Region.block_at(self, frame: u32, address: Int) -> Block? {
+pub inline fn Region.block_at(self, frame: u32, address: Int) -> Block? {
   layout = @layouts[frame]
   slot = layout.slot_of(address)
   mark = @marks[frame][slot]
