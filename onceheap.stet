@@ -77,6 +77,14 @@ pub unique type OnceHeap {
   pub readonly live_blocks: Int,
   pub readonly live_bytes: Int,
 }
+  claim every pub method {
+    every address: Int {
+      if (old self).is_spent(address) { @is_spent(address) }
+    }
+  }
+
+// Whether the heap is past the point where it could issue that address.
+pub spec fn OnceHeap.is_spent(self, address: Int) -> Bool { @space.is_spent(address) }
 
 // Makes a heap with page_count * page_size bytes for blocks. It takes all of its memory now.
 pub fn OnceHeap.new(page_count: PageCount) -> OnceHeap {
@@ -94,6 +102,12 @@ pub fn OnceHeap.new(page_count: PageCount) -> OnceHeap {
 // Makes a block of `size` zero bytes, at an address that this heap has never issued before.
 pub fn OnceHeap.allocate(edit self, size: Int, lifetime: Lifetime) -> Address
     fails AllocationError {
+  claim if succeeds {
+    every address in Int(result)..Int(result) + max(size, 1) {
+      @is_spent(address) and not (old self).is_spent(address)
+    }
+  }
+
   if size < 0 { fail :negative_size(size) }
 
   start = if size <= max_small_size {

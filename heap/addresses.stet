@@ -15,6 +15,42 @@ pub type AddressSpace {
   next_page: Page = 1,
   remainders: [Remainder; group_count] = [Remainder { next: 0, end: 0 }; group_count],
 }
+  claim @next_page >= 1
+
+  // An open page is one that has been handed out, and it has room for another slot.
+  claim every group, remainder in @remainders {
+    remainder.end == 0
+      or (page_size <= remainder.next
+        and remainder.end <= @next_page * page_size
+        and remainder.next + slot_size_of(group) <= remainder.end)
+  }
+
+  // No two groups are waiting to hand out the same address.
+  claim every a in 0..group_count {
+    every b in 0..group_count {
+      a == b
+        or @remainders[a].end <= @remainders[b].next
+        or @remainders[b].end <= @remainders[a].next
+    }
+  }
+
+  claim every pub method {
+    every address: Int {
+      if (old self).is_spent(address) { @is_spent(address) }
+    }
+  }
+
+// Whether the address has been handed out, or given up.
+pub spec fn AddressSpace.is_spent(self, address: Int) -> Bool {
+  page_size <= address < @next_page * page_size and every group in 0..group_count {
+    not @remainders[group].next <= address < @remainders[group].end
+  }
+}
+
+// Whether all of the `count` addresses from `start` were spent between then and now.
+pub spec fn AddressSpace.spent_since(self, before: AddressSpace, start: Int, count: Int) -> Bool {
+  every address in start..start + count { @is_spent(address) and not before.is_spent(address) }
+}
 
 pub fn AddressSpace.new() -> AddressSpace { AddressSpace {} }
 
@@ -22,6 +58,8 @@ pub fn AddressSpace.pages_left(self) -> Int { page_limit - @next_page }
 
 // Whether the address is below the first page, or may still be handed out.
 pub fn AddressSpace.is_unissued(self, address: Int) -> Bool {
+  claim result == not @is_spent(address)
+
   address < page_size
     or address >= @next_page * page_size
     or @remainders.any(remainder => remainder.next <= address < remainder.end)
@@ -36,6 +74,7 @@ pub fn AddressSpace.open_page(self, group: Group) -> Page? {
 // Hands out a run of whole pages, and returns the first.
 pub fn AddressSpace.take_pages(edit self, count: Int) -> Page {
   require 1 <= count <= @pages_left()
+  claim @spent_since(old self, result * page_size, count * page_size)
 
   first = @next_page
   @next_page += count
@@ -59,6 +98,7 @@ pub fn AddressSpace.close(edit self, group: Group) {
 // Hands out the next slot of the group's open page, and closes the page if that was its last.
 pub fn AddressSpace.take_slot(edit self, group: Group) -> Int {
   require @open_page(group) is not none
+  claim @spent_since(old self, result, slot_size_of(group))
 
   slot_size = slot_size_of(group)
   address = @remainders[group].next

@@ -37,6 +37,8 @@ const classes: List<u8> = List.filled_by(max_small_size / alignment + 1, units =
 })
 
 pub fn group_of(size: SmallSize, lifetime: Lifetime) -> Group {
+  claim size <= slot_size_of(result) <= size + max_padding
+
   Int(classes[(size + alignment - 1) / alignment]) * lifetime_count + Int(lifetime)
 }
 
