@@ -86,6 +86,10 @@ pub unique type OnceHeap {
 // Whether the heap is past the point where it could issue that address.
 pub spec fn OnceHeap.is_spent(self, address: Int) -> Bool { @space.is_spent(address) }
 
+pub spec fn OnceHeap.is_dead(self, address: Address) -> Bool {
+  @is_spent(Int(address)) and not @is_live(address)
+}
+
 // Makes a heap with page_count * page_size bytes for blocks. It takes all of its memory now.
 pub fn OnceHeap.new(page_count: PageCount) -> OnceHeap {
   OnceHeap {
@@ -102,6 +106,9 @@ pub fn OnceHeap.new(page_count: PageCount) -> OnceHeap {
 // Makes a block of `size` zero bytes, at an address that this heap has never issued before.
 pub fn OnceHeap.allocate(edit self, size: Int, lifetime: Lifetime) -> Address
     fails AllocationError {
+  claim if fails { identical(self, old self) }
+  claim never allocates
+
   claim if succeeds {
     every address in Int(result)..Int(result) + max(size, 1) {
       @is_spent(address) and not (old self).is_spent(address)
@@ -123,6 +130,10 @@ pub fn OnceHeap.allocate(edit self, size: Int, lifetime: Lifetime) -> Address
 
 // Frees the block that starts at that address. Its addresses are dead from then on.
 pub fn OnceHeap.free(edit self, address: Address) fails AccessError {
+  claim if (old self).is_dead(address) { fails :dead(_) }
+  claim if fails { identical(self, old self) }
+  claim never allocates
+
   block = @live_block(address)
   if block.start != Int(address) { fail :not_block_start(address) }
 
@@ -137,6 +148,10 @@ pub fn OnceHeap.free(edit self, address: Address) fails AccessError {
 // offset can't leave that block, so passing one catches an overrun that adding it to the address
 // might not.
 pub fn OnceHeap.read(self, address: Address, offset: Int, edit out: [u8]) fails AccessError {
+  claim if @is_dead(address) { fails :dead(_) }
+  claim if fails { out == old out }
+  claim never allocates
+
   block = @check_access(address, offset, out.size)
   var done = 0
   while done < out.size {
@@ -148,6 +163,10 @@ pub fn OnceHeap.read(self, address: Address, offset: Int, edit out: [u8]) fails 
 
 // Copies the bytes to `offset` from the address. If they don't all fit, none is written.
 pub fn OnceHeap.write(edit self, address: Address, offset: Int, bytes: [u8]) fails AccessError {
+  claim if (old self).is_dead(address) { fails :dead(_) }
+  claim if fails { identical(self, old self) }
+  claim never allocates
+
   block = @check_access(address, offset, bytes.size)
   var done = 0
   while done < bytes.size {
@@ -158,16 +177,26 @@ pub fn OnceHeap.write(edit self, address: Address, offset: Int, bytes: [u8]) fai
 }
 
 pub fn OnceHeap.load_byte(self, address: Address, offset: Int) -> u8 fails AccessError {
+  claim if @is_dead(address) { fails :dead(_) }
+  claim never allocates
+
   @piece(@check_access(address, offset, 1), address, offset, 1)[0]
 }
 
 pub fn OnceHeap.store_byte(edit self, address: Address, offset: Int, value: u8) fails AccessError {
+  claim if (old self).is_dead(address) { fails :dead(_) }
+  claim if fails { identical(self, old self) }
+  claim never allocates
+
   block = @check_access(address, offset, 1)
   @piece(block, address, offset, 1)[0] = value
 }
 
 // Reads eight bytes, lowest first, at any offset. That's enough to hold an Address.
 pub fn OnceHeap.load_int(self, address: Address, offset: Int) -> Int fails AccessError {
+  claim if @is_dead(address) { fails :dead(_) }
+  claim never allocates
+
   piece = @piece(@check_access(address, offset, 8), address, offset, 8)
   if piece.size == 8 { return Int.wrap(piece.load_le64(0)) }
 
@@ -178,6 +207,10 @@ pub fn OnceHeap.load_int(self, address: Address, offset: Int) -> Int fails Acces
 }
 
 pub fn OnceHeap.store_int(edit self, address: Address, offset: Int, value: Int) fails AccessError {
+  claim if (old self).is_dead(address) { fails :dead(_) }
+  claim if fails { identical(self, old self) }
+  claim never allocates
+
   block = @check_access(address, offset, 8)
   edit piece = @piece(block, address, offset, 8)
   if piece.size == 8 {
@@ -192,6 +225,8 @@ pub fn OnceHeap.is_live(self, address: Address) -> Bool { @find_block(Int(addres
 
 // Returns the size that the address's block was allocated with.
 pub fn OnceHeap.size_of(self, address: Address) -> Int fails AccessError {
+  claim if @is_dead(address) { fails :dead(_) }
+
   @live_block(address).size
 }
 
