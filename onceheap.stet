@@ -6,7 +6,6 @@
 
 pub module
 
-import hint
 import ./heap/addresses { AddressSpace, Page }
 import ./heap/groups { Group, SmallSize, group_count, group_of, max_small_size }
 import ./heap/page_table { PageTable }
@@ -344,12 +343,10 @@ inline fn OnceHeap.piece(
 }
 
 fn OnceHeap.frame_behind(self, address: Int) -> u32 {
-  hint.no_inline()
   @table.frame_of(address / page_size) else panic("all of a live block's pages are mapped")
 }
 
 // The answer doesn't depend on the table, so it's the same before and after a page is recycled.
 fn OnceHeap.why_no_block(self, address: Address) -> AccessError {
-  hint.no_inline()
   if @space.is_unissued(Int(address)) { :unissued(address) } else { :dead(address) }
 }
