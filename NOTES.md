@@ -12,3 +12,10 @@
 5. The page table keeps nothing for recycled pages, so bookkeeping doesn't grow with the heap's age.
 6. A block is refused for want of memory only if live blocks are holding the pages that it needs.
 7. A call that's refused changes nothing.
+
+## Other rules
+- A slot's padding counts as part of its block when an address is looked up, so `is_live` is true there. Reading or writing the padding is out of bounds.
+- An address that was skipped, such as the unused end of a closed page, is reported as `:dead` though no block ever had it. Telling the two apart would need a record of every old page.
+- When an allocation needs more pages than are free, all the empty open pages are recycled, and not just enough of them.
+- A block of more than 2,048 bytes shares no page, so its lifetime is ignored.
+- If both memory and addresses have run out, the failure is `:out_of_memory`.

@@ -1,3 +1,87 @@
 # onceheap
 
-A heap that never repeats an address and recycles the pages behind dead blocks, so every use of a freed block can be caught. SPEC.md describes it.
+A heap for a teaching runtime, where a stale reference fails the same way every time. It never repeats an address, so any use of a freed block is refused, however much later it comes. The memory behind dead blocks is still recycled, so a small region can serve a program that runs for a long time.
+
+Add it to a Stet project with `stet add PATH/TO/THIS/FOLDER club/onceheap`, and then:
+
+```stet
+import club/onceheap { OnceHeap }
+
+fn main() {
+  var heap = OnceHeap.new(16)  // 16 pages of 4,096 bytes.
+  score = heap.allocate(8, :short)
+  heap.store_int(score, 0, 42)
+  Console.print("{heap.load_int(score, 0)}")  // 42
+
+  heap.free(score)
+  _ = heap.allocate(8, :short)  // This gets a new address.
+  _ = heap.load_int(score, 0) catch e {
+    Console.print("{e}")  // address 0x1000 is dead: whatever was there has been freed
+    return
+  }
+}
+```
+
+demo/main.stet is a longer example, with a linked list. Build and run it with `stet build demo/main.stet -o tmp/demo && tmp/demo`.
+
+## Calls
+
+| Call | What it does |
+|-|-|
+| `OnceHeap.new(page_count)` | Makes a heap. It takes all of its memory at once, and can't be copied. |
+| `allocate(size, lifetime)` | Returns the address of `size` zero bytes, aligned to 16. The size can be from 0 to the whole region. The lifetime is your guess: `:short`, `:medium` or `:long`. |
+| `free(address)` | Frees the block that starts there. |
+| `read(address, offset, edit out)`, `write(address, offset, bytes)` | Copies bytes out or in. |
+| `load_byte`, `load_int`, `store_byte`, `store_int` | The same for one byte, or a little-endian 64-bit number at any offset. |
+| `is_live(address)`, `size_of(address)` | Asks about a block. |
+| `live_blocks`, `live_bytes`, `page_count`, `pages_in_use()`, `table_parts()` | Says how full the heap is. |
+
+`Int(address)` and `Address(number)` convert an address, so you can store one in a block, and `address.hex()` prints it. No block is at 0, so that can be your null. The same calls always give the same addresses, and an address only means something to the heap that issued it.
+
+An access's address picks the block, and may point anywhere in it. Its offset can't leave that block. **Pass an index as the offset, and don't add it to the address,** since a sum that runs past the end could be the address of a live neighbor.
+
+| Failure | When |
+|-|-|
+| `:dead(address)` | The block there was freed. A second `free` gets this too. |
+| `:unissued(address)` | The address is null, or the heap hasn't reached it yet. |
+| `:out_of_bounds(overrun)` | The access doesn't fit in the size that the block was allocated with. |
+| `:not_block_start(address)` | `free` was given an address in the middle of a block. |
+| `:negative_size(size)` | `allocate` was asked for less than nothing. |
+| `:out_of_memory` | Live blocks are holding the pages that the new block needs. |
+| `:out_of_addresses` | The heap has been through 2^63 bytes of addresses. It never starts again. |
+
+## How it works
+
+Blocks of up to 2,048 bytes are grouped by size and lifetime. Each group fills one *open* page at a time, in order, and the page *closes* with its last slot. A larger block gets a run of pages to itself. Each new page is above all the earlier ones, and a two-level table maps it to any free part of the region.
+
+When a closed page's last block is freed, that call recycles its bytes, and prunes its part of the table if that's now empty. Bookkeeping is set aside at the start, and is about 9% on top of the region, whatever the heap's age.
+
+A slot is never reused, so **one live block holds its whole page.** That's what the lifetime is for: a `:long` block doesn't land among `:short` ones and hold their page. Allow a page for each size and lifetime that's in use, on top of your data.
+
+## Speed
+
+bench/main.stet times a 256 MiB region. Build and run it with `stet build bench/main.stet -o tmp/bench && tmp/bench`. On a shared x86-64 server, it gave about:
+
+| Work | Time |
+|-|-|
+| Allocating and freeing a small block | 15 ns |
+| A load, among 1,000 blocks | 11 ns |
+| A load, at random among 8,000,000 blocks | 120 ns |
+| Refusing a stale load | 55 to 200 ns |
+
+## What's proved, and what's tested
+
+Proved, for every call that returns or fails:
+- No address is issued twice. Two blocks never share even one address, whatever is done between their allocations (proved.stet).
+- An address that has been issued, and that `is_live` says is no longer live, is refused as `:dead` by every access and by `free`. That `is_live` gives the right answer is only tested.
+- A call that's refused changes nothing.
+- Allocating, freeing, reading and writing never call the system's allocator.
+
+Only tested, against a plain version that remembers every block (tests/model.tests), and by sending 16 GiB of blocks through a 4 MiB region (test/aging.stet):
+- A block is live until it's freed, and never again.
+- A live block stays at its address, and its contents change only when it's written to.
+- An access can't leave its block.
+- A closed page is recycled by the call that frees its last block, and the table keeps no empty part.
+- Addresses increase as described above, and an allocation is refused only for the reasons above.
+
+The package's own indexes and sums are checked at run time where they aren't proved, so a bug there would panic.

@@ -85,6 +85,7 @@ pub unique type OnceHeap {
 // Whether the heap is past the point where it could issue that address.
 pub spec fn OnceHeap.is_spent(self, address: Int) -> Bool { @space.is_spent(address) }
 
+// Whether no block is at that address, and none will be given it.
 pub spec fn OnceHeap.is_dead(self, address: Address) -> Bool {
   @is_spent(Int(address)) and not @is_live(address)
 }
@@ -108,6 +109,7 @@ pub fn OnceHeap.allocate(edit self, size: Int, lifetime: Lifetime) -> Address
   claim if fails { identical(self, old self) }
   claim never allocates
 
+  // All of the block's addresses are new. An empty block has one.
   claim if succeeds {
     every address in Int(result)..Int(result) + max(size, 1) {
       @is_spent(address) and not (old self).is_spent(address)
