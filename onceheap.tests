@@ -139,6 +139,59 @@ test "a number is stored lowest byte first, even across two pages" (value: Int) 
   expect heap.load_byte(block, offset + 7) == 0x80 and heap.load_int(block, offset) < 0
 }
 
+// Some of these addresses are on the target's page, and some are on a page before or after it.
+test "a load or a store counts its offset from the address, wherever in the block that is" {
+  var heap = OnceHeap.new(3)
+  block = heap.allocate(9000, :short)
+  var expected = List.filled_by(9000, index => u8(index % 251))
+  heap.write(block, 0, expected)
+
+  inside = each(1, 4095, 4096, 8999)
+  position = each(0, 13, 4088, 4092, 4096, 8190, 8992)
+  address = block + Address(inside)
+  offset = position - inside
+  expect heap.load_byte(address, offset) == expected[position]
+  expect heap.load_int(address, offset) == Int.wrap(expected.load_le64(position))
+
+  heap.store_byte(address, offset, 0xff)
+  expected[position] = 0xff
+  expect heap.contents(block) == expected
+
+  heap.store_int(address, offset, 0x0102_0304_0506_0708)
+  expected[position..position + 8].copy_from([8, 7, 6, 5, 4, 3, 2, 1])
+  expect heap.contents(block) == expected
+}
+
+test "an overrun names the access that was tried, and the block that it didn't fit" {
+  var heap = OnceHeap.new(3), out = [u8(0); 3]
+  size = each(40, 5000)
+  block = heap.allocate(size, :short)
+  address = block + 20
+  offset = each(-21, size - 20)
+  one = Overrun { address, offset, count: 1, block, block_size: size }
+  three = Overrun { ..one, count: 3 }
+  eight = Overrun { ..one, count: 8 }
+  expect heap.load_byte(address, offset) fails :out_of_bounds(one)
+  expect heap.store_byte(address, offset, 1) fails :out_of_bounds(one)
+  expect heap.read(address, offset, edit out) fails :out_of_bounds(three)
+  expect heap.write(address, offset, "owl") fails :out_of_bounds(three)
+  expect heap.load_int(address, offset) fails :out_of_bounds(eight)
+  expect heap.store_int(address, offset, 1) fails :out_of_bounds(eight)
+}
+
+test "a block's padding is live while the block is, and can't be read" {
+  var heap = OnceHeap.new(2)
+  (size, room) = each((10, 16), (1025, 1184), (5000, 8192))
+  block = heap.allocate(size, :short)
+  padding = block + Address(each(size, room - 1))
+  expect heap.is_live(padding) and heap.size_of(padding) == size
+  expect not heap.is_live(block + Address(room))
+  expect heap.load_byte(padding, 0) fails :out_of_bounds(_)
+
+  heap.free(block)
+  expect heap.load_byte(padding, 0) fails :dead(padding)
+}
+
 test "loads and stores are refused as reads and writes are" {
   var heap = OnceHeap.new(2)
   size = each(12, 5000)

@@ -1,6 +1,6 @@
 // Runs the heap beside a plain version that remembers every block there has ever been. It sees only
 // what a user of the package would.
-import onceheap { AccessError, Address, Lifetime, OnceHeap, page_size }
+import onceheap { AccessError, Address, Lifetime, OnceHeap, Overrun, page_size }
 import random
 
 data ModelBlock { start: Int, lifetime: Lifetime, bytes: List<u8>, is_live: Bool = true }
@@ -11,6 +11,17 @@ fn ModelBlock.end(self) -> Int { @start + max(@bytes.size, 1) }
 fn ModelBlock.pages(self) -> List<Int> {
   first = @start / page_size
   List.filled_by((@end() - 1) / page_size - first + 1, index => first + index)
+}
+
+// Picks one of the block's addresses.
+fn ModelBlock.address(self, pick: Int) -> Address { Address(@start + pick % (@end() - @start)) }
+
+fn ModelBlock.refusal(self, address: Address, offset: Int, count: Int) -> AccessError? {
+  if not @is_live { return :dead(address) }
+  position = Int(address) - @start + offset
+  if 0 <= position and position + count <= @bytes.size { return none }
+  block = Address(@start)
+  :out_of_bounds(Overrun { address, offset, count, block, block_size: @bytes.size })
 }
 
 type Run { heap: OnceHeap, blocks: List<ModelBlock> = [], writes: Int = 0 }
@@ -51,23 +62,44 @@ fn Run.free(edit self, index: Int) {
 // Writes `count` bytes at a position in the block, by way of one of its addresses, and reads them.
 fn Run.access(edit self, index: Int, through: Int, position: Int, count: Int) {
   edit block = @blocks[index]
-  inside = through % (block.end() - block.start)
-  address = Address(block.start + inside)
-  offset = position - inside
+  address = block.address(through)
+  offset = block.start + position - Int(address)
   @writes += 1
   bytes = List.filled_by(count, at => u8(1 + (@writes + at) % 251))
   var out = List.filled(count, u8(0))
-  if not block.is_live {
-    expect @heap.write(address, offset, bytes) fails :dead(address)
-    expect @heap.read(address, offset, edit out) fails :dead(address)
-  } else if position < 0 or position + count > block.bytes.size {
-    expect @heap.write(address, offset, bytes) fails :out_of_bounds(_)
-    expect @heap.read(address, offset, edit out) fails :out_of_bounds(_)
+  if block.refusal(address, offset, count) is some(refusal) {
+    expect @heap.write(address, offset, bytes) fails refusal
+    expect @heap.read(address, offset, edit out) fails refusal
   } else {
     @heap.write(address, offset, bytes)
     block.bytes[position..position + count].copy_from(bytes)
     @heap.read(address, offset, edit out)
     expect out == bytes
+  }
+}
+
+// Loads and then stores a number at a position in the block, and does the same with a byte.
+fn Run.load_and_store(edit self, index: Int, through: Int, position: Int, value: Int) {
+  edit block = @blocks[index]
+  address = block.address(through)
+  offset = block.start + position - Int(address)
+  if block.refusal(address, offset, 8) is some(refusal) {
+    expect @heap.load_int(address, offset) fails refusal
+    expect @heap.store_int(address, offset, value) fails refusal
+  } else {
+    expect @heap.load_int(address, offset) == Int.wrap(block.bytes.load_le64(position))
+    @heap.store_int(address, offset, value)
+    block.bytes.store_le64(position, u64.wrap(value))
+  }
+
+  byte = ~u8.wrap(value)
+  if block.refusal(address, offset, 1) is some(refusal) {
+    expect @heap.load_byte(address, offset) fails refusal
+    expect @heap.store_byte(address, offset, byte) fails refusal
+  } else {
+    expect @heap.load_byte(address, offset) == block.bytes[position]
+    @heap.store_byte(address, offset, byte)
+    block.bytes[position] = byte
   }
 }
 
@@ -108,7 +140,11 @@ fn Run.is_open(self, page: Int) -> Bool {
 // Few sizes, so that pages fill up. They're on both sides of the edges between kinds of block.
 const sizes = [0, 1, 16, 17, 1024, 1025, 1360, 2047, 2048, 2049, 4096, 4097, 9000]
 
-type Step = allocate(u8, Lifetime) | free(u8) | access(u8, u16, u16, u8)
+type Step =
+  | allocate(u8, Lifetime)
+  | free(u8)
+  | access(u8, u16, u16, u8)
+  | load_and_store(u8, u16, u16, Int)
 
 type SmallHeap = Int where 1 <= it <= 8
 
@@ -121,6 +157,9 @@ test "any few steps agree with the plain version" (page_count: SmallHeap, steps:
       :free(pick) => run.free(Int(pick) % run.blocks.size)
       :access(pick, through, position, count) => {
         run.access(Int(pick) % run.blocks.size, through, Int(position) - 2, count)
+      }
+      :load_and_store(pick, through, position, value) => {
+        run.load_and_store(Int(pick) % run.blocks.size, through, Int(position) - 2, value)
       }
     }
 
@@ -142,10 +181,15 @@ test "a long run agrees with the plain version" {
       0 | 1 => run.allocate(sizes[rng.below(sizes.size)], lifetime)
       2 => run.allocate(rng.below(2100), lifetime)
       3..=5 => run.free(run.live_from(index))
-      6 => run.access(index, rng.below(10_000), rng.below(size + 4) - 2, rng.below(9))
+      6 => {
+        run.access(index, rng.below(10_000), rng.below(size + 4) - 2, rng.below(9))
+        run.load_and_store(index, rng.below(10_000), rng.below(size + 4) - 2, -step)
+      }
       else => {
         live = run.live_from(index)
-        run.access(live, rng.below(10_000), 0, run.blocks[live].bytes.size)
+        live_size = run.blocks[live].bytes.size
+        run.access(live, rng.below(10_000), 0, live_size)
+        run.load_and_store(live, rng.below(10_000), rng.below(live_size + 1), rng.below(1 << 62))
       }
     }
 
