@@ -242,12 +242,61 @@ test "an open page with no live block is given up when its bytes are needed" {
   expect heap.allocate(16, :short) == 0x6000
 }
 
-// No test could run for long enough, so this one starts just short of the limit.
+test "all the empty open pages are given up at once, and their unused ends are dead" {
+  var heap = OnceHeap.new(3)
+  blocks = [16, 32, 48].map(size => heap.allocate(size, :short))
+  for block in blocks { heap.free(block) }
+  skipped = blocks[each(0..3)] + 0x800
+  expect heap.size_of(skipped) fails :unissued(skipped)
+
+  _ = heap.allocate(64, :short)
+  expect heap.pages_in_use() == 1
+  expect heap.size_of(skipped) fails :dead(skipped)
+}
+
+// No test could run for long enough to use up the addresses, so this skips all but the last few.
+fn heap_near_the_end(page_count: PageCount, pages_left: Int) -> OnceHeap {
+  var heap = OnceHeap.new(page_count)
+  _ = heap.space.take_pages(heap.space.pages_left() - pages_left)
+  heap
+}
+
 test "a heap that runs out of addresses doesn't start again" {
-  var heap = OnceHeap.new(4)
-  _ = heap.space.take_pages(heap.space.pages_left() - 1)
+  var heap = heap_near_the_end(4, 1)
   for _ in 0..2 { heap.free(heap.allocate(2048, :short)) }
   expect heap.allocate(2048, :short) fails :out_of_addresses
+}
+
+test "a large block can have the last addresses, and is refused if it needs more" {
+  pages_left = each(1, 2, 3)
+  var heap = heap_near_the_end(8, pages_left)
+  size = pages_left * page_size
+  expect heap.allocate(size + each(1, 2 * page_size), :long) fails :out_of_addresses
+  expect heap.pages_in_use() == 0 and heap.live_blocks == 0
+
+  block = heap.allocate(size, :long)
+  expect Int(block) + size == 0x7fff_ffff_ffff_f000
+  heap.store_int(block, size - 8, -2)
+  expect heap.load_int(block + Address(size - 1), -7) == -2
+  expect heap.load_byte(block, each(size, Int.max_value())) fails :out_of_bounds(_)
+
+  heap.free(block)
+  expect heap.allocate(each(0, page_size), :long) fails :out_of_addresses
+  expect heap.load_byte(block, 0) fails :dead(block)
+}
+
+test "a block that's refused for want of addresses costs no group its open page" {
+  var heap = heap_near_the_end(2, 2)
+  first = heap.allocate(16, :short)
+  heap.free(first)
+  expect heap.allocate(2 * page_size, :short) fails :out_of_addresses
+  expect heap.pages_in_use() == 1 and heap.allocate(16, :short) == first + 16
+}
+
+test "if both memory and addresses have run out, the failure is about memory" {
+  var heap = heap_near_the_end(1, 1)
+  _ = heap.allocate(16, :short)
+  expect heap.allocate(each(100, 5000), :short) fails :out_of_memory
 }
 
 test "each refusal says what went wrong" {
