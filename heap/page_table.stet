@@ -3,7 +3,9 @@
 // The table has two levels. A leaf covers a short run of pages, and is pruned when none of them is
 // mapped. The upper level is a hash table and not a tree, because page numbers only grow: a tree
 // would get deeper as the heap aged, and each old page would hold on to a whole branch.
-import ./addresses { Page }
+import ./addresses { Page, page_limit }
+
+part proofs/page_table
 
 const leaf_size = 16
 
@@ -13,20 +15,54 @@ const nothing: u32 = 0xffff_ffff
 // Frames and leaves are numbered by u32s other than `nothing`.
 pub type FrameCount = Int where 1 <= it <= 0xffff_ffff
 
+type HashShift = Int where 1 <= it <= 63
+
 // A leaf is in its bucket's chain while any of its pages is mapped, and otherwise in the chain of
 // spare leaves.
 data Leaf { key: Page, next: u32, mapped_count: u8, frames: [u32; leaf_size] }
 
 pub type PageTable {
   buckets: List<u32>,
-  hash_shift: Int,
+  hash_shift: HashShift,
   leaves: List<Leaf>,
   first_spare: u32,
   pub readonly leaves_in_use: Int,
-} where 1 <= hash_shift <= 63
+  // What the table stands for: the frame behind each mapped page.
+  pub readonly mapped: ProofOnly<SpecMap<Int, u32>>,
+  // Where each key's leaf is, and where each leaf is in its chain.
+  leaf_of: ProofOnly<SpecMap<Int, u32>>,
+  links: ProofOnly<List<Link>>,
+}
+  claim @buckets.size == 1 << (64 - @hash_shift)
+  claim @links.size == @leaves.size <= nothing
+  claim are_chained(@leaves, @links, @buckets, @first_spare)
+  claim are_keyed(@leaves, @links, @leaf_of, @hash_shift)
+  claim are_filled(@leaves, @links, @leaf_of, @mapped)
+  claim @leaves_in_use == @links.count(link => link.chain != spare_chain)
+  claim @mapped.size() == @leaves.sum(leaf => leaf.mapped_count)
+
+  claim every pub method { @capacity() == (old self).capacity() }
+  claim every pub method {
+    if (old self).is_pruned() { @is_pruned() }
+  }
+
+// How many pages it can map at once.
+pub spec fn PageTable.capacity(self) -> Int { @leaves.size }
+
+// Whether every leaf that's in use has a mapped page.
+pub spec fn PageTable.is_pruned(self) -> Bool {
+  every index, leaf in @leaves { @links[index].chain == spare_chain or leaf.mapped_count > 0 }
+}
+
+pub proof fn has_few_leaves(table: PageTable) {
+  require table.is_pruned()
+  claim 0 <= table.leaves_in_use <= table.mapped.size()
+}
 
 // Makes a table that can map that many pages at once, however far apart they are.
 pub fn PageTable.new(frame_count: FrameCount) -> PageTable {
+  claim result.mapped.is_empty() and result.is_pruned() and result.capacity() == frame_count
+
   bucket_bits = u64(frame_count).bit_width()
   leaves = List.filled_by(frame_count, index => {
     next = if index + 1 < frame_count { u32(index + 1) } else { nothing }
@@ -39,26 +75,43 @@ pub fn PageTable.new(frame_count: FrameCount) -> PageTable {
     leaves,
     first_spare: 0,
     leaves_in_use: 0,
+    mapped: proof_only(SpecMap<Int, u32>()),
+    leaf_of: proof_only(SpecMap<Int, u32>()),
+    links: proof_only(all_spare(frame_count)),
   }
 }
 
 pub inline fn PageTable.frame_of(self, page: Page) -> u32? {
+  claim result == @mapped.get(page)
+  claim never panics
+
   frame = @leaves[try @find_leaf(page / leaf_size)].frames[page % leaf_size]
   if frame == nothing { none } else { frame }
 }
 
-// The page mustn't be mapped already.
 pub fn PageTable.map(edit self, page: Page, frame: u32) {
+  proved require @is_pruned()
+  proved require not @mapped.has(page) and frame != nothing and @mapped.size() < @capacity()
+  claim never panics
+  claim identical(@mapped, (old @mapped).with_entry(page, frame))
+
+  proof has_few_leaves(self)
   key = page / leaf_size
   index = @find_leaf(key) else { @add_leaf(key) }
   edit leaf = @leaves[index]
   leaf.frames[page % leaf_size] = frame
   leaf.mapped_count += 1
+  @mapped = proof_only(@mapped.with_entry(page, frame))
 }
 
 // Returns the frame that the page had.
 pub fn PageTable.unmap(edit self, page: Page) -> u32 {
+  proved require @mapped.has(page)
+  claim never panics
+  claim (old @mapped).get(page) == result and identical(@mapped, (old @mapped).without(page))
+
   index = @find_leaf(page / leaf_size) else panic("only a mapped page is unmapped")
+  @mapped = proof_only(@mapped.without(page))
   edit leaf = @leaves[index]
   frame = replace(edit leaf.frames[page % leaf_size], nothing)
   leaf.mapped_count -= 1
@@ -67,13 +120,21 @@ pub fn PageTable.unmap(edit self, page: Page) -> u32 {
 }
 
 // Fibonacci hashing, which spreads both consecutive keys and keys that are a power of two apart.
-fn PageTable.bucket_of(self, key: Page) -> Int {
-  Int((u64(key) *% 0x9e37_79b9_7f4a_7c15) >> @hash_shift)
+fn bucket_of(key: Page, shift: HashShift) -> Int {
+  claim 0 <= result < 1 << (64 - shift)
+
+  Int((u64(key) *% 0x9e37_79b9_7f4a_7c15) >> shift)
 }
 
 fn PageTable.find_leaf(self, key: Page) -> u32? {
-  var index = @buckets[@bucket_of(key)]
+  claim result == @leaf_of.get(key)
+
+  var index = @buckets[bucket_of(key, @hash_shift)]
   while index != nothing {
+    invariant index == nothing or is_in(@links, index, bucket_of(key, @hash_shift))
+    invariant if @leaf_of.get(key) is some(wanted) { leads_to(@links, index, wanted) }
+    decreases if index == nothing { 0 } else { @links[index].rank + 1 }
+
     if @leaves[index].key == key { return index }
     index = @leaves[index].next
   }
@@ -83,8 +144,13 @@ fn PageTable.find_leaf(self, key: Page) -> u32? {
 
 // There's a leaf for each frame, and a leaf in use maps at least one, so a spare is always left.
 fn PageTable.add_leaf(edit self, key: Page) -> u32 {
-  bucket = @bucket_of(key)
+  proved require not @leaf_of.has(key) and @leaves_in_use < @leaves.size
+  claim @leaf_of.get(key) == result
+
+  bucket = bucket_of(key, @hash_shift)
   index = @first_spare
+  @leaf_of = proof_only(@leaf_of.with_entry(key, index))
+  @links = proof_only(moved_to_front(@links, index, bucket, @buckets[bucket]))
   @first_spare = @leaves[index].next
   @leaves[index].key = key
   @leaves[index].next = replace(edit @buckets[bucket], index)
@@ -93,7 +159,16 @@ fn PageTable.add_leaf(edit self, key: Page) -> u32 {
 }
 
 fn PageTable.prune(edit self, index: u32) {
-  bucket = @bucket_of(@leaves[index].key)
+  proved require index < @leaves.size and @links[index].chain != spare_chain
+  proved require @leaves[index].mapped_count == 0
+
+  prove every slot in 0..leaf_size { @leaves[index].frames[slot] == nothing }
+  prove every page, _ in @mapped { page / leaf_size != @leaves[index].key }
+
+  spec before = self
+  bucket = bucket_of(@leaves[index].key, @hash_shift)
+  @leaf_of = proof_only(@leaf_of.without(@leaves[index].key))
+  @links = proof_only(moved_to_front(@links, index, spare_chain, @first_spare))
   next = replace(edit @leaves[index].next, @first_spare)
   @first_spare = index
   @leaves_in_use -= 1
@@ -104,6 +179,13 @@ fn PageTable.prune(edit self, index: u32) {
   }
 
   var previous = @buckets[bucket]
-  while @leaves[previous].next != index { previous = @leaves[previous].next }
+  while @leaves[previous].next != index {
+    invariant previous != index and is_in(before.links, previous, bucket)
+    invariant leads_to(before.links, previous, index)
+    decreases before.links[previous].rank
+
+    previous = @leaves[previous].next
+  }
+
   @leaves[previous].next = next
 }
