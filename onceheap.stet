@@ -251,7 +251,10 @@ fn OnceHeap.allocate_large(edit self, size: Int) -> Int {
   @make_room(pages)
   first = @space.take_pages(pages)
   start = first * page_size
-  for page in first..first + pages { @table.map(page, @region.take_for_large_block(start, size)) }
+  for page in first..first + pages {
+    @table.map(page, @region.take_for_large_block(start, size, proof_only(page)))
+  }
+
   start
 }
 
@@ -292,7 +295,7 @@ fn OnceHeap.recycle_idle_pages(edit self) {
 }
 
 inline fn OnceHeap.free_small(edit self, block: Block) {
-  @region.remove_block(block.frame, block.slot)
+  @region.remove_block(block.frame, block.slot, proof_only(block.start))
   if not @region.is_empty(block.frame) { return }
 
   page = block.start / page_size
@@ -303,12 +306,12 @@ fn OnceHeap.free_large(edit self, block: Block) {
   first = block.start / page_size
   for page in first..first + block.size.ceil_div(page_size) {
     frame = @table.unmap(page)
-    @region.remove_block(frame, block.slot)
-    @region.recycle(frame)
+    @region.remove_block(frame, block.slot, proof_only(page * page_size))
+    @region.recycle(frame, proof_only(page))
   }
 }
 
-fn OnceHeap.recycle(edit self, page: Page) { @region.recycle(@table.unmap(page)) }
+fn OnceHeap.recycle(edit self, page: Page) { @region.recycle(@table.unmap(page), proof_only(page)) }
 
 inline fn OnceHeap.find_block(self, address: Int) -> Block? {
   if address < 0 { return none }

@@ -43,3 +43,9 @@ pub fn group_of(size: SmallSize, lifetime: Lifetime) -> Group {
 }
 
 pub fn slot_size_of(group: Group) -> SlotSize { slot_sizes[group / lifetime_count] }
+
+// Whether one of a page's slots starts at the address, if they're of that size.
+pub spec fn is_slot(address: Int, slot_size: Int) -> Bool {
+  offset = address % page_size
+  address >= 0 and slot_size > 0 and offset % slot_size == 0 and offset + slot_size <= page_size
+}

@@ -19,7 +19,7 @@ test "a block is found from anywhere in its slot, until it's removed" {
   expect region.block_at(frame, 0x502f) is none and region.block_at(frame, 0x5060) is none
   expect not region.is_empty(frame)
 
-  region.remove_block(frame, block.slot)
+  region.remove_block(frame, block.slot, proof_only(block.start))
   expect region.block_at(frame, 0x5030) is none and region.is_empty(frame)
 }
 
@@ -28,6 +28,6 @@ test "a recycled frame comes back zeroed" {
   frame = region.take_for_group(0, 0x1000)
   region.page(frame).fill(7)
   expect region.free_count == 0
-  region.recycle(frame)
+  region.recycle(frame, proof_only(1))
   expect region.take_for_group(5, 0x2000) == frame and region.page(frame).all(byte => byte == 0)
 }
