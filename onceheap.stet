@@ -11,6 +11,8 @@ import ./heap/groups { Group, SmallSize, group_count, group_of, max_small_size }
 import ./heap/page_table { PageTable }
 import ./heap/region { Block, Region }
 
+part proofs/onceheap
+
 pub const page_size = groups.page_size
 
 // How many pages of real bytes a heap has.
@@ -76,22 +78,74 @@ pub unique type OnceHeap {
   pub readonly live_blocks: Int,
   pub readonly live_bytes: Int,
 }
+  claim are_in_step(@table, @region, @page_count)
+  claim are_placed(@space, @region, @open_frames)
+  claim are_whole(@space, @region)
+
+  // A page has real bytes only while it has a live block, or is open.
+  claim every page, _ in @region.mapped { @region.is_held(page) or is_open(@space, @region, page) }
+
   claim every pub method {
     every address: Int {
       if (old self).is_spent(address) { @is_spent(address) }
     }
   }
 
+  // A dead address stays dead.
+  claim every pub method {
+    every address: Int {
+      if (old self).is_dead(Address(address)) { @is_dead(Address(address)) }
+    }
+  }
+
+  // A live block stays live, at the same address and with the same size.
+  claim every pub method except [free] {
+    every address: Int {
+      if (old self).block_at(address) is some(block) { @block_at(address) == block }
+    }
+  }
+
+// A live block, as claims see it. Its addresses are start..end, which takes in any padding.
+pub type Extent = region.Extent
+
+// The live block that has the address.
+pub spec fn OnceHeap.block_at(self, address: Int) -> Extent? { @region.extent_at(address) }
+
 // Whether the heap is past the point where it could issue that address.
 pub spec fn OnceHeap.is_spent(self, address: Int) -> Bool { @space.is_spent(address) }
 
 // Whether no block is at that address, and none will be given it.
 pub spec fn OnceHeap.is_dead(self, address: Address) -> Bool {
-  @is_spent(Int(address)) and not @is_live(address)
+  @is_spent(Int(address)) and @block_at(Int(address)) is none
+}
+
+// Whether the only change to the live blocks is a new one of that size, on addresses that are new.
+pub spec fn OnceHeap.gained(self, before: OnceHeap, start: Int, size: Int) -> Bool {
+  @block_at(start) is some(block)
+    and block.start == start
+    and block.size == size
+    and every address: Int {
+      if block.has(address) {
+        @block_at(address) == block and not before.is_spent(address)
+      } else {
+        @block_at(address) == before.block_at(address)
+      }
+    }
+}
+
+// Whether the only change to the live blocks is that the one which started there has gone.
+pub spec fn OnceHeap.lost(self, before: OnceHeap, start: Int) -> Bool {
+  before.block_at(start) is some(block) and every address: Int {
+    @block_at(address) == if block.has(address) { none } else { before.block_at(address) }
+  }
 }
 
 // Makes a heap with page_count * page_size bytes for blocks. It takes all of its memory now.
 pub fn OnceHeap.new(page_count: PageCount) -> OnceHeap {
+  claim every address: Int {
+    result.block_at(address) is none and not result.is_spent(address)
+  }
+
   OnceHeap {
     space: AddressSpace.new(),
     table: PageTable.new(page_count),
@@ -107,6 +161,7 @@ pub fn OnceHeap.new(page_count: PageCount) -> OnceHeap {
 pub fn OnceHeap.allocate(edit self, size: Int, lifetime: Lifetime) -> Address
     fails AllocationError {
   claim if fails { identical(self, old self) }
+  claim if succeeds { @gained(old self, Int(result), size) }
   claim never allocates
 
   // All of the block's addresses are new. An empty block has one.
@@ -131,9 +186,17 @@ pub fn OnceHeap.allocate(edit self, size: Int, lifetime: Lifetime) -> Address
 
 // Frees the block that starts at that address. Its addresses are dead from then on.
 pub fn OnceHeap.free(edit self, address: Address) fails AccessError {
-  claim if (old self).is_dead(address) { fails :dead(_) }
+  claim if (old self).is_dead(address) { fails :dead(address) }
   claim if fails { identical(self, old self) }
+  claim succeeds
+    == ((old self).block_at(Int(address)) is some(block) and block.start == Int(address))
+  claim if succeeds { @lost(old self, Int(address)) }
   claim never allocates
+
+  // All of the block's addresses are dead.
+  claim if succeeds and (old self).block_at(Int(address)) is some(block) {
+    every inside in block.start..block.end { @is_dead(Address(inside)) }
+  }
 
   block = @live_block(address)
   if block.start != Int(address) { fail :not_block_start(address) }
@@ -149,7 +212,7 @@ pub fn OnceHeap.free(edit self, address: Address) fails AccessError {
 // offset can't leave that block, so passing one catches an overrun that adding it to the address
 // might not.
 pub fn OnceHeap.read(self, address: Address, offset: Int, edit out: [u8]) fails AccessError {
-  claim if @is_dead(address) { fails :dead(_) }
+  claim if @is_dead(address) { fails :dead(address) }
   claim if fails { out == old out }
   claim never allocates
 
@@ -164,7 +227,7 @@ pub fn OnceHeap.read(self, address: Address, offset: Int, edit out: [u8]) fails 
 
 // Copies the bytes to `offset` from the address. If they don't all fit, none is written.
 pub fn OnceHeap.write(edit self, address: Address, offset: Int, bytes: [u8]) fails AccessError {
-  claim if (old self).is_dead(address) { fails :dead(_) }
+  claim if (old self).is_dead(address) { fails :dead(address) }
   claim if fails { identical(self, old self) }
   claim never allocates
 
@@ -178,14 +241,14 @@ pub fn OnceHeap.write(edit self, address: Address, offset: Int, bytes: [u8]) fai
 }
 
 pub fn OnceHeap.load_byte(self, address: Address, offset: Int) -> u8 fails AccessError {
-  claim if @is_dead(address) { fails :dead(_) }
+  claim if @is_dead(address) { fails :dead(address) }
   claim never allocates
 
   @piece(@check_access(address, offset, 1), address, offset, 1)[0]
 }
 
 pub fn OnceHeap.store_byte(edit self, address: Address, offset: Int, value: u8) fails AccessError {
-  claim if (old self).is_dead(address) { fails :dead(_) }
+  claim if (old self).is_dead(address) { fails :dead(address) }
   claim if fails { identical(self, old self) }
   claim never allocates
 
@@ -195,7 +258,7 @@ pub fn OnceHeap.store_byte(edit self, address: Address, offset: Int, value: u8) 
 
 // Reads eight bytes, lowest first, at any offset. That's enough to hold an Address.
 pub fn OnceHeap.load_int(self, address: Address, offset: Int) -> Int fails AccessError {
-  claim if @is_dead(address) { fails :dead(_) }
+  claim if @is_dead(address) { fails :dead(address) }
   claim never allocates
 
   piece = @piece(@check_access(address, offset, 8), address, offset, 8)
@@ -208,7 +271,7 @@ pub fn OnceHeap.load_int(self, address: Address, offset: Int) -> Int fails Acces
 }
 
 pub fn OnceHeap.store_int(edit self, address: Address, offset: Int, value: Int) fails AccessError {
-  claim if (old self).is_dead(address) { fails :dead(_) }
+  claim if (old self).is_dead(address) { fails :dead(address) }
   claim if fails { identical(self, old self) }
   claim never allocates
 
@@ -222,11 +285,20 @@ pub fn OnceHeap.store_int(edit self, address: Address, offset: Int, value: Int) 
 }
 
 // Whether the address belongs to a block that hasn't been freed.
-pub fn OnceHeap.is_live(self, address: Address) -> Bool { @find_block(Int(address)) is not none }
+pub fn OnceHeap.is_live(self, address: Address) -> Bool {
+  claim result == (@block_at(Int(address)) is not none)
+
+  @find_block(Int(address)) is not none
+}
 
 // Returns the size that the address's block was allocated with.
 pub fn OnceHeap.size_of(self, address: Address) -> Int fails AccessError {
-  claim if @is_dead(address) { fails :dead(_) }
+  claim if @is_dead(address) { fails :dead(address) }
+  claim if @block_at(Int(address)) is some(block) {
+    succeeds and result == block.size
+  } else {
+    fails
+  }
 
   @live_block(address).size
 }
@@ -238,6 +310,9 @@ pub fn OnceHeap.pages_in_use(self) -> Int { @page_count - @region.free_count }
 pub fn OnceHeap.table_parts(self) -> Int { @table.leaves_in_use }
 
 inline fn OnceHeap.allocate_small(edit self, size: SmallSize, lifetime: Lifetime) -> Int {
+  claim if succeeds { @gained(old self, result, size) } else { identical(self, old self) }
+  claim @moved_on(old self)
+
   group = group_of(size, lifetime)
   if @space.open_page(group) is none { @open_page(group) }
   start = @space.take_slot(group)
@@ -247,18 +322,51 @@ inline fn OnceHeap.allocate_small(edit self, size: SmallSize, lifetime: Lifetime
 
 // A large block's pages are consecutive, but its frames needn't be, so any free ones will do.
 fn OnceHeap.allocate_large(edit self, size: Int) -> Int {
+  proved require size > max_small_size
+  claim if succeeds { @gained(old self, result, size) } else { identical(self, old self) }
+  claim @moved_on(old self)
+
   pages = size.ceil_div(page_size)
   @make_room(pages)
+  spec before = self
   first = @space.take_pages(pages)
   start = first * page_size
+  spec extent = Extent { start, size, end: start + pages * page_size }
   for page in first..first + pages {
+    invariant are_in_step(@table, @region, @page_count)
+    invariant @region.free_count == before.region.free_count - (page - first)
+    invariant every other: Int {
+      if first <= other < page {
+        @region.is_held(other)
+      } else {
+        is_page_same(@region, before.region, other)
+      }
+    }
+
+    invariant every address: Int {
+      is_done = start <= address < page * page_size
+      @region.extent_at(address) == if is_done { extent } else { before.region.extent_at(address) }
+    }
+
     @table.map(page, @region.take_for_large_block(start, size, proof_only(page)))
+  }
+
+  prove every address: Int {
+    if before.region.extent_at(address) is some(block) { block.end <= start }
+  } by {
+    if before.region.extent_at(address) is some(block) {
+      prove before.region.extent_at(block.end - 1) == block
+    }
   }
 
   start
 }
 
 fn OnceHeap.open_page(edit self, group: Group) {
+  proved require @space.open_page(group) is none
+  claim if succeeds { @space.open_page(group) is not none } else { identical(self, old self) }
+  claim @has_same_blocks(old self) and @moved_on(old self)
+
   @make_room(1)
   page = @space.open(group)
   @open_frames[group] = @region.take_for_group(group, page * page_size)
@@ -267,6 +375,14 @@ fn OnceHeap.open_page(edit self, group: Group) {
 
 // Makes sure that there are addresses and frames for that many new pages, or changes nothing.
 fn OnceHeap.make_room(edit self, pages: Int) {
+  claim if succeeds {
+    pages <= @region.free_count and pages <= @space.pages_left()
+  } else {
+    identical(self, old self)
+  }
+
+  claim @has_same_blocks(old self) and @moved_on(old self) and @opened_nothing(old self)
+
   shortfall = pages - @region.free_count
   if shortfall > 0 and shortfall > @idle_page_count() { fail AllocationError.out_of_memory }
   if pages > @space.pages_left() { fail AllocationError.out_of_addresses }
@@ -276,44 +392,119 @@ fn OnceHeap.make_room(edit self, pages: Int) {
 // A page is idle if it's open and has no live block. It keeps its frame while there are others to
 // spare, so that a block which comes and goes in a loop doesn't cost a new page each time.
 fn OnceHeap.idle_page(self, group: Group) -> Page? {
+  claim result == if is_idle(@space, @region, group) { @space.open_page(group) } else { none }
+
   page = try @space.open_page(group)
   if @region.is_empty(@open_frames[group]) { page } else { none }
 }
 
 fn OnceHeap.idle_page_count(self) -> Int {
+  claim result == idle_count(@space, @region, group_count)
+
   var count = 0
-  for group in 0..group_count { count += Int(@idle_page(group) is not none) }
+  for group in 0..group_count {
+    invariant count == idle_count(@space, @region, group)
+
+    count += Int(@idle_page(group) is not none)
+  }
+
   count
 }
 
 fn OnceHeap.recycle_idle_pages(edit self) {
+  spec before = old self
+
+  claim @region.free_count
+    == before.region.free_count + idle_count(before.space, before.region, group_count)
+  claim @space.next_page == before.space.next_page
+  claim @has_same_blocks(before) and @moved_on(before) and @opened_nothing(before)
+
   for group in 0..group_count {
-    page = @idle_page(group) else continue
-    @space.close(group)
-    @recycle(page)
+    invariant @region.free_count
+      == before.region.free_count + idle_count(before.space, before.region, group)
+    invariant @space.next_page == before.space.next_page
+    invariant @has_same_blocks(before) and @moved_on(before) and @opened_nothing(before)
+    invariant every later in group..group_count {
+      is_idle(@space, @region, later) == is_idle(before.space, before.region, later)
+    }
+
+    prove idle_count(before.space, before.region, group + 1)
+      == idle_count(before.space, before.region, group) + Int(is_idle(@space, @region, group))
+
+    @recycle_if_idle(group)
   }
 }
 
+fn OnceHeap.recycle_if_idle(edit self, group: Group) {
+  spec before = old self
+
+  claim @region.free_count
+    == before.region.free_count + Int(is_idle(before.space, before.region, group))
+  claim @space.next_page == before.space.next_page
+  claim @has_same_blocks(before) and @moved_on(before) and @opened_nothing(before)
+  claim every other in 0..group_count {
+    other == group or is_idle(@space, @region, other) == is_idle(before.space, before.region, other)
+  }
+
+  page = @idle_page(group) else return
+  @space.close(group)
+  recycle(edit @table, edit @region, page)
+}
+
 inline fn OnceHeap.free_small(edit self, block: Block) {
+  proved require @is_found(block, block.start) and block.size <= max_small_size
+  claim @lost(old self, block.start) and identical(@space, old @space)
+
   @region.remove_block(block.frame, block.slot, proof_only(block.start))
   if not @region.is_empty(block.frame) { return }
 
   page = block.start / page_size
-  if @space.open_page(@region.group_in(block.frame)) != page { @recycle(page) }
+  if @space.open_page(@region.group_in(block.frame)) != page {
+    recycle(edit @table, edit @region, page)
+  }
 }
 
 fn OnceHeap.free_large(edit self, block: Block) {
+  proved require @is_found(block, block.start) and block.size > max_small_size
+  claim @lost(old self, block.start) and identical(@space, old @space)
+
+  spec extent = @block_at(block.start) else never
   first = block.start / page_size
+  prove block.start == first * page_size and block.slot == 0
+  prove extent.end == block.start + block.size.ceil_div(page_size) * page_size
   for page in first..first + block.size.ceil_div(page_size) {
+    invariant are_in_step(@table, @region, @page_count)
+    invariant every other: Int {
+      if first <= other < page {
+        not @region.mapped.has(other)
+      } else {
+        is_page_same(@region, old @region, other)
+      }
+    }
+
+    invariant every address: Int {
+      is_done = block.start <= address < page * page_size
+      @region.extent_at(address) == if is_done { none } else { (old @region).extent_at(address) }
+    }
+
+    prove @region.extent_at(page * page_size) == extent
     frame = @table.unmap(page)
     @region.remove_block(frame, block.slot, proof_only(page * page_size))
     @region.recycle(frame, proof_only(page))
   }
 }
 
-fn OnceHeap.recycle(edit self, page: Page) { @region.recycle(@table.unmap(page), proof_only(page)) }
+fn recycle(edit table: PageTable, edit region: Region, page: Page) {
+  proved require are_in_step(table, region, region.capacity())
+  proved require region.mapped.has(page) and not region.is_held(page)
+  claim are_in_step(table, region, (old region).capacity()) and region.released(old region, page)
+
+  region.recycle(table.unmap(page), proof_only(page))
+}
 
 inline fn OnceHeap.find_block(self, address: Int) -> Block? {
+  claim if result is some(block) { @is_found(block, address) } else { @block_at(address) is none }
+
   if address < 0 { return none }
   @region.block_at(try @table.frame_of(address / page_size), address)
 }

@@ -1,5 +1,5 @@
 // Laws about several calls. This file is only here for its proofs, and users can't import it.
-import ./onceheap { Address, Lifetime, OnceHeap }
+import ./onceheap { AccessError, Address, Lifetime, OnceHeap }
 
 // Every call that can change a heap.
 pub type Call =
@@ -30,6 +30,53 @@ pub fn allocate_twice(
   later = Int(heap.allocate(second.0, second.1))
 
   (earlier, later)
+}
+
+// Every call that uses a block.
+pub type Use =
+  | read(Int, Size)
+  | load_byte(Int)
+  | load_int(Int)
+  | size_of
+  | write(Int, List<u8>)
+  | store_byte(Int, u8)
+  | store_int(Int, Int)
+  | free
+
+// Once a block is freed, any use of any of its addresses is refused as :dead, whatever is done in
+// between.
+pub fn use_after_free(
+  edit heap: OnceHeap,
+  start: Address,
+  calls: [Call],
+  stale: Address,
+  use: Use,
+) {
+  spec was_its_address =
+    (old heap).block_at(Int(stale)) is some(block) and block.start == Int(start)
+
+  claim if was_its_address { fails AccessError.dead(stale) }
+
+  heap.free(start)
+  for call in calls {
+    invariant if was_its_address { heap.is_dead(stale) }
+
+    make(edit heap, call) catch _ {}
+  }
+
+  match use {
+    :read(offset, count) => {
+      var out = List.filled(count, u8(0))
+      heap.read(stale, offset, edit out)
+    }
+    :load_byte(offset) => _ = heap.load_byte(stale, offset)
+    :load_int(offset) => _ = heap.load_int(stale, offset)
+    :size_of => _ = heap.size_of(stale)
+    :write(offset, bytes) => heap.write(stale, offset, bytes)
+    :store_byte(offset, value) => heap.store_byte(stale, offset, value)
+    :store_int(offset, value) => heap.store_int(stale, offset, value)
+    :free => heap.free(stale)
+  }
 }
 
 fn make(edit heap: OnceHeap, call: Call) {

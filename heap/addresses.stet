@@ -1,6 +1,6 @@
 // Hands out virtual addresses, each of them once. It knows nothing of the bytes behind them, and
 // has no way to take an address back.
-import ./groups { Group, group_count, page_size, slot_size_of }
+import ./groups { Group, group_count, is_slot, page_size, slot_size_of }
 
 // Every page is below this one, so that the address of a page's end fits in an Int.
 pub const page_limit = (1 << 51) - 1
@@ -12,7 +12,7 @@ pub type Page = Int where 0 <= it <= page_limit
 data Remainder { next: Int, end: Int } where 0 <= next <= end
 
 pub type AddressSpace {
-  next_page: Page = 1,
+  pub readonly next_page: Page = 1,
   remainders: [Remainder; group_count] = [Remainder { next: 0, end: 0 }; group_count],
 }
   claim @next_page >= 1
@@ -23,6 +23,13 @@ pub type AddressSpace {
       or (page_size <= remainder.next
         and remainder.end <= @next_page * page_size
         and remainder.next + slot_size_of(group) <= remainder.end)
+  }
+
+  // What's left of it starts with a slot, and runs to the page's end.
+  claim every group, remainder in @remainders {
+    remainder.end == 0
+      or (is_slot(remainder.next, slot_size_of(group))
+        and remainder.end == (remainder.next / page_size + 1) * page_size)
   }
 
   // No two groups are waiting to hand out the same address.
@@ -52,6 +59,13 @@ pub spec fn AddressSpace.spent_since(self, before: AddressSpace, start: Int, cou
   every address in start..start + count { @is_spent(address) and not before.is_spent(address) }
 }
 
+// Whether all the other groups are where they were.
+pub spec fn AddressSpace.only_moved(self, before: AddressSpace, group: Int) -> Bool {
+  every other in 0..group_count {
+    other == group or @open_page(other) == before.open_page(other)
+  }
+}
+
 pub fn AddressSpace.new() -> AddressSpace { AddressSpace {} }
 
 pub fn AddressSpace.pages_left(self) -> Int { page_limit - @next_page }
@@ -75,6 +89,8 @@ pub fn AddressSpace.open_page(self, group: Group) -> Page? {
 pub fn AddressSpace.take_pages(edit self, count: Int) -> Page {
   require 1 <= count <= @pages_left()
   claim @spent_since(old self, result * page_size, count * page_size)
+  claim result == old @next_page and @next_page == result + count
+  claim every group in 0..group_count { @open_page(group) == (old self).open_page(group) }
 
   first = @next_page
   @next_page += count
@@ -84,6 +100,8 @@ pub fn AddressSpace.take_pages(edit self, count: Int) -> Page {
 // Gives the group a new page to fill.
 pub fn AddressSpace.open(edit self, group: Group) -> Page {
   require @pages_left() >= 1
+  claim result == old @next_page and @next_page == result + 1
+  claim @open_page(group) == result and @only_moved(old self, group)
 
   page = @take_pages(1)
   @remainders[group] = Remainder { next: page * page_size, end: (page + 1) * page_size }
@@ -92,6 +110,8 @@ pub fn AddressSpace.open(edit self, group: Group) -> Page {
 
 // Gives up what's left of the group's page, for good.
 pub fn AddressSpace.close(edit self, group: Group) {
+  claim @open_page(group) is none and @only_moved(old self, group)
+
   @remainders[group] = Remainder { next: 0, end: 0 }
 }
 
@@ -99,6 +119,9 @@ pub fn AddressSpace.close(edit self, group: Group) {
 pub fn AddressSpace.take_slot(edit self, group: Group) -> Int {
   require @open_page(group) is not none
   claim @spent_since(old self, result, slot_size_of(group))
+  claim is_slot(result, slot_size_of(group)) and (old self).open_page(group) == result / page_size
+  claim @only_moved(old self, group)
+  claim @open_page(group) is none or @open_page(group) == (old self).open_page(group)
 
   slot_size = slot_size_of(group)
   address = @remainders[group].next

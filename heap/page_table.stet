@@ -51,6 +51,7 @@ pub spec fn PageTable.capacity(self) -> Int { @leaves.size }
 
 // Whether every leaf that's in use has a mapped page.
 pub spec fn PageTable.is_pruned(self) -> Bool {
+  opaque
   every index, leaf in @leaves { @links[index].chain == spare_chain or leaf.mapped_count > 0 }
 }
 

@@ -163,13 +163,20 @@ fn Region.take_frame(edit self, layout: Layout, page: ProofOnly<Int>) -> u32 {
 pub fn Region.recycle(edit self, frame: u32, page: ProofOnly<Int>) {
   require @is_empty(frame)
   proved require @mapped.get(page) == frame
-  claim identical(@mapped, (old @mapped).without(page)) and @only_changed(old self, page)
-  claim every address: Int { @extent_at(address) == (old self).extent_at(address) }
+  claim @released(old self, page)
 
   @mapped = proof_only(@mapped.without(page))
   @roles = proof_only(@roles.with_item_at(frame, :free(@free_count)))
   @free_frames[@free_count] = frame
   @free_count += 1
+}
+
+// Whether the page's frame has just been freed, and no block has changed.
+pub spec fn Region.released(self, before: Region, page: Int) -> Bool {
+  identical(@mapped, before.mapped.without(page))
+    and @free_count == before.free_count + 1
+    and @only_changed(before, page)
+    and every address: Int { @extent_at(address) == before.extent_at(address) }
 }
 
 pub fn Region.page(self, frame: u32) -> edit [u8] { @pages[frame][..] }

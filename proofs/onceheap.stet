@@ -1,0 +1,73 @@
+// How a OnceHeap's address space, page table and region fit together.
+part of onceheap
+
+// The table sends each page to the frame that the region took for it, and has room for every frame.
+spec fn are_in_step(table: PageTable, region: Region, page_count: Int) -> Bool {
+  identical(table.mapped, region.mapped)
+    and table.capacity() == region.capacity() == page_count
+    and table.is_pruned()
+}
+
+// Only a page that has been handed out is mapped, and each open page is mapped for its group.
+spec fn are_placed(space: AddressSpace, region: Region, open_frames: [u32; group_count]) -> Bool {
+  (every page, _ in region.mapped { page < space.next_page }) and every group in 0..group_count {
+    if space.open_page(group) is some(page) {
+      region.mapped.get(page) == open_frames[group] and region.group_on(page) == group
+    }
+  }
+}
+
+// A live block's addresses are spent, and all of them lead to that block.
+spec fn are_whole(space: AddressSpace, region: Region) -> Bool {
+  every address: Int {
+    if region.extent_at(address) is some(block) {
+      space.is_spent(address)
+        and every inside in block.start..block.end { region.extent_at(inside) == block }
+    }
+  }
+}
+
+spec fn is_open(space: AddressSpace, region: Region, page: Int) -> Bool {
+  region.group_on(page) is some(group)
+    and 0 <= group < group_count
+    and space.open_page(group) == page
+}
+
+spec fn is_idle(space: AddressSpace, region: Region, group: Int) -> Bool {
+  0 <= group < group_count and space.open_page(group) is some(page) and not region.is_held(page)
+}
+
+// How many of the groups before `end` have an idle page.
+spec fn idle_count(space: AddressSpace, region: Region, end: Int) -> Int {
+  range_list(0, end).count(group => is_idle(space, region, group))
+}
+
+spec fn is_page_same(region: Region, before: Region, page: Int) -> Bool {
+  region.mapped.get(page) == before.mapped.get(page)
+    and region.group_on(page) == before.group_on(page)
+    and region.is_held(page) == before.is_held(page)
+}
+
+// Whether that's the live block which has the address, with its record on that address's page.
+spec fn OnceHeap.is_found(self, block: Block, address: Int) -> Bool {
+  @block_at(address) is some(extent)
+    and block.start == extent.start
+    and block.size == extent.size
+    and @region.is_record_of(address, block.frame, block.slot)
+}
+
+spec fn OnceHeap.has_same_blocks(self, before: OnceHeap) -> Bool {
+  every address: Int { @block_at(address) == before.block_at(address) }
+}
+
+spec fn OnceHeap.moved_on(self, before: OnceHeap) -> Bool {
+  every address: Int {
+    if before.is_spent(address) { @is_spent(address) }
+  }
+}
+
+spec fn OnceHeap.opened_nothing(self, before: OnceHeap) -> Bool {
+  every group in 0..group_count {
+    if before.space.open_page(group) is none { @space.open_page(group) is none }
+  }
+}
