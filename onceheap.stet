@@ -119,6 +119,34 @@ pub spec fn OnceHeap.is_dead(self, address: Address) -> Bool {
   @is_spent(Int(address)) and @block_at(Int(address)) is none
 }
 
+// Whether the address is in a live block, and the `count` bytes at `offset` from it are within that
+// block's size.
+pub spec fn OnceHeap.can_reach(self, address: Address, offset: Int, count: Int) -> Bool {
+  target = Int(address) + offset
+  @block_at(Int(address)) is some(block)
+    and block.start <= target
+    and target + count <= block.start + block.size
+}
+
+// Whether that's the failure for an address that no live block has.
+pub spec fn OnceHeap.explains_absence(self, error: AccessError, address: Address) -> Bool {
+  error == if @is_spent(Int(address)) { :dead(address) } else { :unissued(address) }
+}
+
+// Whether that's the failure for an access that can't be made.
+pub spec fn OnceHeap.explains(
+  self,
+  error: AccessError,
+  address: Address,
+  offset: Int,
+  count: Int,
+) -> Bool {
+  block = @block_at(Int(address)) else return @explains_absence(error, address)
+  error is :out_of_bounds(overrun)
+    and (overrun.address, overrun.offset, overrun.count) == (address, offset, count)
+    and (Int(overrun.block), overrun.block_size) == (block.start, block.size)
+}
+
 // Whether the only change to the live blocks is a new one of that size, on addresses that are new.
 pub spec fn OnceHeap.gained(self, before: OnceHeap, start: Int, size: Int) -> Bool {
   @block_at(start) is some(block)
@@ -191,6 +219,14 @@ pub fn OnceHeap.free(edit self, address: Address) fails AccessError {
   claim succeeds
     == ((old self).block_at(Int(address)) is some(block) and block.start == Int(address))
   claim if succeeds { @lost(old self, Int(address)) }
+  claim if fails error {
+    if @is_live(address) {
+      error == :not_block_start(address)
+    } else {
+      @explains_absence(error, address)
+    }
+  }
+
   claim never allocates
 
   // All of the block's addresses are dead.
@@ -212,6 +248,8 @@ pub fn OnceHeap.free(edit self, address: Address) fails AccessError {
 // offset can't leave that block, so passing one catches an overrun that adding it to the address
 // might not.
 pub fn OnceHeap.read(self, address: Address, offset: Int, edit out: [u8]) fails AccessError {
+  claim succeeds == @can_reach(address, offset, out.size)
+  claim if fails error { @explains(error, address, offset, out.size) }
   claim if @is_dead(address) { fails :dead(address) }
   claim if fails { out == old out }
   claim never allocates
@@ -227,6 +265,8 @@ pub fn OnceHeap.read(self, address: Address, offset: Int, edit out: [u8]) fails 
 
 // Copies the bytes to `offset` from the address. If they don't all fit, none is written.
 pub fn OnceHeap.write(edit self, address: Address, offset: Int, bytes: [u8]) fails AccessError {
+  claim succeeds == (old self).can_reach(address, offset, bytes.size)
+  claim if fails error { (old self).explains(error, address, offset, bytes.size) }
   claim if (old self).is_dead(address) { fails :dead(address) }
   claim if fails { identical(self, old self) }
   claim never allocates
@@ -241,6 +281,8 @@ pub fn OnceHeap.write(edit self, address: Address, offset: Int, bytes: [u8]) fai
 }
 
 pub fn OnceHeap.load_byte(self, address: Address, offset: Int) -> u8 fails AccessError {
+  claim succeeds == @can_reach(address, offset, 1)
+  claim if fails error { @explains(error, address, offset, 1) }
   claim if @is_dead(address) { fails :dead(address) }
   claim never allocates
 
@@ -248,6 +290,8 @@ pub fn OnceHeap.load_byte(self, address: Address, offset: Int) -> u8 fails Acces
 }
 
 pub fn OnceHeap.store_byte(edit self, address: Address, offset: Int, value: u8) fails AccessError {
+  claim succeeds == (old self).can_reach(address, offset, 1)
+  claim if fails error { (old self).explains(error, address, offset, 1) }
   claim if (old self).is_dead(address) { fails :dead(address) }
   claim if fails { identical(self, old self) }
   claim never allocates
@@ -258,6 +302,8 @@ pub fn OnceHeap.store_byte(edit self, address: Address, offset: Int, value: u8) 
 
 // Reads eight bytes, lowest first, at any offset. That's enough to hold an Address.
 pub fn OnceHeap.load_int(self, address: Address, offset: Int) -> Int fails AccessError {
+  claim succeeds == @can_reach(address, offset, 8)
+  claim if fails error { @explains(error, address, offset, 8) }
   claim if @is_dead(address) { fails :dead(address) }
   claim never allocates
 
@@ -271,6 +317,8 @@ pub fn OnceHeap.load_int(self, address: Address, offset: Int) -> Int fails Acces
 }
 
 pub fn OnceHeap.store_int(edit self, address: Address, offset: Int, value: Int) fails AccessError {
+  claim succeeds == (old self).can_reach(address, offset, 8)
+  claim if fails error { (old self).explains(error, address, offset, 8) }
   claim if (old self).is_dead(address) { fails :dead(address) }
   claim if fails { identical(self, old self) }
   claim never allocates
@@ -299,6 +347,8 @@ pub fn OnceHeap.size_of(self, address: Address) -> Int fails AccessError {
   } else {
     fails
   }
+
+  claim if fails error { @explains_absence(error, address) }
 
   @live_block(address).size
 }
@@ -514,6 +564,10 @@ inline fn OnceHeap.live_block(self, address: Address) -> Block {
 }
 
 inline fn OnceHeap.check_access(self, address: Address, offset: Int, count: Size) -> Block {
+  claim succeeds == @can_reach(address, offset, count)
+  claim if succeeds { @is_found(result, Int(address)) }
+  claim if fails error { @explains(error, address, offset, count) }
+
   block = @live_block(address)
 
   // The offset may be any Int, so it's only compared until it's known to be in range.
