@@ -82,6 +82,9 @@ pub unique type OnceHeap {
   claim are_placed(@space, @region, @open_frames)
   claim are_whole(@space, @region)
 
+  // No write reaches an address that's still to be issued, so a new block starts as zeros.
+  claim are_blank(@space, @region)
+
   // A page has real bytes only while it has a live block, or is open.
   claim every page, _ in @region.mapped { @region.is_held(page) or is_open(@space, @region, page) }
 
@@ -105,11 +108,39 @@ pub unique type OnceHeap {
     }
   }
 
+  // Its contents only change by a write or a store, and those say just which bytes they change.
+  claim every pub method except [write, store_byte, store_int] { @kept_contents(old self) }
+
 // A live block, as claims see it. Its addresses are start..end, which takes in any padding.
 pub type Extent = region.Extent
 
 // The live block that has the address.
 pub spec fn OnceHeap.block_at(self, address: Int) -> Extent? { @region.extent_at(address) }
+
+// The byte at a live address.
+pub spec fn OnceHeap.byte_at(self, address: Int) -> u8 { @region.byte_at(address) }
+
+// Whether those bytes are at that address.
+pub spec fn OnceHeap.holds(self, start: Int, bytes: [u8]) -> Bool {
+  every address in start..start + bytes.size { @byte_at(address) == bytes[address - start] }
+}
+
+// Whether those bytes have been put at that address, and no other byte has changed.
+pub spec fn OnceHeap.wrote(self, before: OnceHeap, start: Int, bytes: [u8]) -> Bool {
+  every address: Int {
+    is_written = start <= address < start + bytes.size
+    @byte_at(address) == if is_written { bytes[address - start] } else { before.byte_at(address) }
+  }
+}
+
+// Whether each block that was live, and still is, has the same bytes.
+pub spec fn OnceHeap.kept_contents(self, before: OnceHeap) -> Bool {
+  every address: Int {
+    if before.block_at(address) is not none and @block_at(address) is not none {
+      @byte_at(address) == before.byte_at(address)
+    }
+  }
+}
 
 // Whether the heap is past the point where it could issue that address.
 pub spec fn OnceHeap.is_spent(self, address: Int) -> Bool { @space.is_spent(address) }
@@ -147,14 +178,14 @@ pub spec fn OnceHeap.explains(
     and (Int(overrun.block), overrun.block_size) == (block.start, block.size)
 }
 
-// Whether the only change to the live blocks is a new one of that size, on addresses that are new.
+// Whether the only change to the live blocks is a new one of `size` zeros, on new addresses.
 pub spec fn OnceHeap.gained(self, before: OnceHeap, start: Int, size: Int) -> Bool {
   @block_at(start) is some(block)
     and block.start == start
     and block.size == size
     and every address: Int {
       if block.has(address) {
-        @block_at(address) == block and not before.is_spent(address)
+        @block_at(address) == block and not before.is_spent(address) and @byte_at(address) == 0
       } else {
         @block_at(address) == before.block_at(address)
       }
@@ -251,12 +282,15 @@ pub fn OnceHeap.read(self, address: Address, offset: Int, edit out: [u8]) fails 
   claim succeeds == @can_reach(address, offset, out.size)
   claim if fails error { @explains(error, address, offset, out.size) }
   claim if @is_dead(address) { fails :dead(address) }
-  claim if fails { out == old out }
+  claim if succeeds { @holds(Int(address) + offset, out) } else { out == old out }
   claim never allocates
 
   block = @check_access(address, offset, out.size)
   var done = 0
   while done < out.size {
+    invariant 0 <= done <= out.size and @holds(Int(address) + offset, out[..done])
+    decreases out.size - done
+
     piece = @piece(block, address, offset + done, out.size - done)
     out[done..done + piece.size].copy_from(piece)
     done += piece.size
@@ -269,11 +303,15 @@ pub fn OnceHeap.write(edit self, address: Address, offset: Int, bytes: [u8]) fai
   claim if fails error { (old self).explains(error, address, offset, bytes.size) }
   claim if (old self).is_dead(address) { fails :dead(address) }
   claim if fails { identical(self, old self) }
+  claim if succeeds { @wrote(old self, Int(address) + offset, bytes) }
   claim never allocates
 
   block = @check_access(address, offset, bytes.size)
   var done = 0
   while done < bytes.size {
+    invariant 0 <= done <= bytes.size and @wrote(old self, Int(address) + offset, bytes[..done])
+    decreases bytes.size - done
+
     edit piece = @piece(block, address, offset + done, bytes.size - done)
     piece.copy_from(bytes[done..done + piece.size])
     done += piece.size
@@ -284,6 +322,7 @@ pub fn OnceHeap.load_byte(self, address: Address, offset: Int) -> u8 fails Acces
   claim succeeds == @can_reach(address, offset, 1)
   claim if fails error { @explains(error, address, offset, 1) }
   claim if @is_dead(address) { fails :dead(address) }
+  claim if succeeds { result == @byte_at(Int(address) + offset) }
   claim never allocates
 
   @piece(@check_access(address, offset, 1), address, offset, 1)[0]
@@ -294,6 +333,7 @@ pub fn OnceHeap.store_byte(edit self, address: Address, offset: Int, value: u8) 
   claim if fails error { (old self).explains(error, address, offset, 1) }
   claim if (old self).is_dead(address) { fails :dead(address) }
   claim if fails { identical(self, old self) }
+  claim if succeeds { @wrote(old self, Int(address) + offset, [value]) }
   claim never allocates
 
   block = @check_access(address, offset, 1)
@@ -305,6 +345,7 @@ pub fn OnceHeap.load_int(self, address: Address, offset: Int) -> Int fails Acces
   claim succeeds == @can_reach(address, offset, 8)
   claim if fails error { @explains(error, address, offset, 8) }
   claim if @is_dead(address) { fails :dead(address) }
+  claim if succeeds { @holds(Int(address) + offset, u64.wrap(result).le_bytes()) }
   claim never allocates
 
   piece = @piece(@check_access(address, offset, 8), address, offset, 8)
@@ -321,6 +362,10 @@ pub fn OnceHeap.store_int(edit self, address: Address, offset: Int, value: Int) 
   claim if fails error { (old self).explains(error, address, offset, 8) }
   claim if (old self).is_dead(address) { fails :dead(address) }
   claim if fails { identical(self, old self) }
+  claim if succeeds {
+    @wrote(old self, Int(address) + offset, u64.wrap(value).le_bytes())
+  }
+
   claim never allocates
 
   block = @check_access(address, offset, 8)
@@ -397,6 +442,8 @@ fn OnceHeap.allocate_large(edit self, size: Int) -> Int {
       is_done = start <= address < page * page_size
       @region.extent_at(address) == if is_done { extent } else { before.region.extent_at(address) }
     }
+
+    invariant every address: Int { @region.byte_at(address) == before.region.byte_at(address) }
 
     @table.map(page, @region.take_for_large_block(start, size, proof_only(page)))
   }
@@ -503,7 +550,7 @@ fn OnceHeap.recycle_if_idle(edit self, group: Group) {
 
 inline fn OnceHeap.free_small(edit self, block: Block) {
   proved require @is_found(block, block.start) and block.size <= max_small_size
-  claim @lost(old self, block.start) and identical(@space, old @space)
+  claim @lost(old self, block.start) and @kept_contents(old self) and identical(@space, old @space)
 
   @region.remove_block(block.frame, block.slot, proof_only(block.start))
   if not @region.is_empty(block.frame) { return }
@@ -516,7 +563,7 @@ inline fn OnceHeap.free_small(edit self, block: Block) {
 
 fn OnceHeap.free_large(edit self, block: Block) {
   proved require @is_found(block, block.start) and block.size > max_small_size
-  claim @lost(old self, block.start) and identical(@space, old @space)
+  claim @lost(old self, block.start) and @kept_contents(old self) and identical(@space, old @space)
 
   spec extent = @block_at(block.start) else never
   first = block.start / page_size
@@ -535,6 +582,11 @@ fn OnceHeap.free_large(edit self, block: Block) {
     invariant every address: Int {
       is_done = block.start <= address < page * page_size
       @region.extent_at(address) == if is_done { none } else { (old @region).extent_at(address) }
+    }
+
+    invariant every address: Int {
+      is_done = block.start <= address < page * page_size
+      @region.byte_at(address) == if is_done { 0 } else { (old @region).byte_at(address) }
     }
 
     prove @region.extent_at(page * page_size) == extent
@@ -587,9 +639,14 @@ inline fn OnceHeap.piece(
   count: Size,
 ) -> edit [u8] {
   target = Int(address) + offset
-  is_same_page = (target ^ Int(address)) < page_size
-  frame = if is_same_page { block.frame } else { @frame_behind(target) }
+  frame = if is_same_page(target, Int(address)) { block.frame } else { @frame_behind(target) }
   @region.page(frame)[target & (page_size - 1)..].first_items(count)
+}
+
+inline fn is_same_page(a: Int, b: Int) -> Bool {
+  claim if a >= 0 and b >= 0 { result == (a / page_size == b / page_size) }
+
+  (a ^ b) < page_size
 }
 
 fn OnceHeap.frame_behind(self, address: Int) -> u32 {

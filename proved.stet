@@ -1,5 +1,5 @@
 // Laws about several calls. This file is only here for its proofs, and users can't import it.
-import ./onceheap { AccessError, Address, Lifetime, OnceHeap }
+import ./onceheap { AccessError, Address, Extent, Lifetime, OnceHeap }
 
 // Every call that can change a heap.
 pub type Call =
@@ -79,7 +79,52 @@ pub fn use_after_free(
   }
 }
 
+// Whether the call frees, or writes through, one of that block's addresses.
+spec fn is_aimed_at(call: Call, block: Extent) -> Bool {
+  match call {
+    :allocate(_, _) => false
+    :free(address)
+      | :write(address, _, _)
+      | :store_byte(address, _, _)
+      | :store_int(address, _, _) => block.has(Int(address))
+  }
+}
+
+// A live block keeps its address, size and contents through any calls that aren't aimed at it. It
+// doesn't matter what offsets they have, or whether they're refused.
+pub fn leave_alone(edit heap: OnceHeap, address: Int, calls: [Call]) {
+  spec before = old heap
+
+  claim if before.block_at(address) is some(block)
+      and every call in calls { not is_aimed_at(call, block) } {
+    heap.block_at(address) == block and heap.byte_at(address) == before.byte_at(address)
+  }
+
+  for call in calls {
+    invariant if before.block_at(address) is some(block)
+        and every other in calls { not is_aimed_at(other, block) } {
+      heap.block_at(address) == block and heap.byte_at(address) == before.byte_at(address)
+    }
+
+    make(edit heap, call) catch _ {}
+  }
+}
+
+// A number that's stored is loaded back.
+pub fn store_and_load(edit heap: OnceHeap, address: Address, offset: Int, value: Int) -> Int {
+  claim if (old heap).can_reach(address, offset, 8) { succeeds and result == value }
+
+  heap.store_int(address, offset, value)
+  heap.load_int(address, offset)
+}
+
 fn make(edit heap: OnceHeap, call: Call) {
+  claim every kept: Int {
+    if (old heap).block_at(kept) is some(block) and not is_aimed_at(call, block) {
+      heap.block_at(kept) == block and heap.byte_at(kept) == (old heap).byte_at(kept)
+    }
+  }
+
   match call {
     :allocate(size, lifetime) => _ = heap.allocate(size, lifetime)
     :free(address) => heap.free(address)

@@ -27,6 +27,10 @@ spec fn are_whole(space: AddressSpace, region: Region) -> Bool {
   }
 }
 
+spec fn are_blank(space: AddressSpace, region: Region) -> Bool {
+  every address: Int { space.is_spent(address) or region.byte_at(address) == 0 }
+}
+
 spec fn is_open(space: AddressSpace, region: Region, page: Int) -> Bool {
   region.group_on(page) is some(group)
     and 0 <= group < group_count
@@ -60,8 +64,9 @@ spec fn OnceHeap.has_same_blocks(self, before: OnceHeap) -> Bool {
   every address: Int { @block_at(address) == before.block_at(address) }
 }
 
+// Whether no address has been taken back, and no live block's bytes have changed.
 spec fn OnceHeap.moved_on(self, before: OnceHeap) -> Bool {
-  every address: Int {
+  @kept_contents(before) and every address: Int {
     if before.is_spent(address) { @is_spent(address) }
   }
 }
