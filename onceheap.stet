@@ -150,6 +150,46 @@ pub spec fn OnceHeap.is_dead(self, address: Address) -> Bool {
   @is_spent(Int(address)) and @block_at(Int(address)) is none
 }
 
+// Whether the virtual page has real bytes behind it.
+pub spec fn OnceHeap.has_frame(self, page: Int) -> Bool { @table.mapped.has(page) }
+
+// Whether any of the page's addresses is a live block's.
+pub spec fn OnceHeap.has_block_on(self, page: Int) -> Bool {
+  any address in page * page_size..(page + 1) * page_size { @block_at(address) is not none }
+}
+
+// How many pages live blocks are holding.
+pub spec fn OnceHeap.pages_held(self) -> Int {
+  @region.mapped.keys().count(page => @has_block_on(page))
+}
+
+// How many new pages a block would take.
+pub spec fn OnceHeap.pages_needed(self, size: Int, lifetime: Lifetime) -> Int {
+  if size > max_small_size { return size.ceil_div(page_size) }
+  Int(size >= 0 and @space.open_page(group_of(size, lifetime)) is none)
+}
+
+// Whether that's a true reason to refuse a block which takes so many new pages.
+pub spec fn OnceHeap.is_short_of(self, error: AllocationError, pages: Int) -> Bool {
+  match error {
+    :out_of_memory => pages > @page_count - @pages_held()
+    :out_of_addresses => pages > @space.pages_left()
+    :negative_size(_) => false
+  }
+}
+
+// A page whose addresses are all dead has no real bytes. That's true of every heap that a caller
+// can see, so the page was recycled by the call that freed its last block, or that closed it.
+pub proof fn dead_page_is_recycled(heap: OnceHeap, page: Int) {
+  require every address in page * page_size..(page + 1) * page_size {
+    heap.is_spent(address) and heap.block_at(address) is none
+  }
+
+  claim not heap.has_frame(page)
+
+  if heap.region.is_held(page) { region.held_page_has_block(heap.region, page) }
+}
+
 // Whether the address is in a live block, and the `count` bytes at `offset` from it are within that
 // block's size.
 pub spec fn OnceHeap.can_reach(self, address: Address, offset: Int, count: Int) -> Bool {
@@ -221,6 +261,11 @@ pub fn OnceHeap.allocate(edit self, size: Int, lifetime: Lifetime) -> Address
     fails AllocationError {
   claim if fails { identical(self, old self) }
   claim if succeeds { @gained(old self, Int(result), size) }
+  claim if size < 0 { fails :negative_size(size) }
+  claim if size >= 0 and fails error {
+    (old self).is_short_of(error, (old self).pages_needed(size, lifetime))
+  }
+
   claim never allocates
 
   // All of the block's addresses are new. An empty block has one.
@@ -399,12 +444,25 @@ pub fn OnceHeap.size_of(self, address: Address) -> Int fails AccessError {
 }
 
 // How many of the heap's pages have real bytes behind them now.
-pub fn OnceHeap.pages_in_use(self) -> Int { @page_count - @region.free_count }
+pub fn OnceHeap.pages_in_use(self) -> Int {
+  claim result == @table.mapped.size()
+
+  @page_count - @region.free_count
+}
 
 // How many parts the page table has now. It's never more than pages_in_use.
-pub fn OnceHeap.table_parts(self) -> Int { @table.leaves_in_use }
+pub fn OnceHeap.table_parts(self) -> Int {
+  claim 0 <= result <= @pages_in_use() <= @page_count
+
+  proof page_table.has_few_leaves(@table)
+  @table.leaves_in_use
+}
 
 inline fn OnceHeap.allocate_small(edit self, size: SmallSize, lifetime: Lifetime) -> Int {
+  claim if fails error {
+    (old self).is_short_of(error, (old self).pages_needed(size, lifetime))
+  }
+
   claim if succeeds { @gained(old self, result, size) } else { identical(self, old self) }
   claim @moved_on(old self)
 
@@ -418,6 +476,7 @@ inline fn OnceHeap.allocate_small(edit self, size: SmallSize, lifetime: Lifetime
 // A large block's pages are consecutive, but its frames needn't be, so any free ones will do.
 fn OnceHeap.allocate_large(edit self, size: Int) -> Int {
   proved require size > max_small_size
+  claim if fails error { (old self).is_short_of(error, size.ceil_div(page_size)) }
   claim if succeeds { @gained(old self, result, size) } else { identical(self, old self) }
   claim @moved_on(old self)
 
@@ -461,6 +520,7 @@ fn OnceHeap.allocate_large(edit self, size: Int) -> Int {
 
 fn OnceHeap.open_page(edit self, group: Group) {
   proved require @space.open_page(group) is none
+  claim if fails error { (old self).is_short_of(error, 1) }
   claim if succeeds { @space.open_page(group) is not none } else { identical(self, old self) }
   claim @has_same_blocks(old self) and @moved_on(old self)
 
@@ -472,6 +532,7 @@ fn OnceHeap.open_page(edit self, group: Group) {
 
 // Makes sure that there are addresses and frames for that many new pages, or changes nothing.
 fn OnceHeap.make_room(edit self, pages: Int) {
+  claim if fails error { (old self).is_short_of(error, pages) }
   claim if succeeds {
     pages <= @region.free_count and pages <= @space.pages_left()
   } else {
@@ -480,6 +541,7 @@ fn OnceHeap.make_room(edit self, pages: Int) {
 
   claim @has_same_blocks(old self) and @moved_on(old self) and @opened_nothing(old self)
 
+  proof other_pages_are_idle(self)
   shortfall = pages - @region.free_count
   if shortfall > 0 and shortfall > @idle_page_count() { fail AllocationError.out_of_memory }
   if pages > @space.pages_left() { fail AllocationError.out_of_addresses }

@@ -75,6 +75,19 @@ pub spec fn Region.is_held(self, page: Int) -> Bool {
   @mapped.get(page) is some(frame) and @layouts[frame].live_count > 0
 }
 
+pub proof fn held_page_has_block(region: Region, page: Int) {
+  require region.is_held(page)
+  claim any address in page * page_size..(page + 1) * page_size {
+    region.extent_at(address) is not none
+  }
+
+  frame = region.mapped.get(page) else never
+  layout = region.layouts[frame]
+  if region.marks[frame].find_where(mark => mark != 0) is some(slot) {
+    prove region.extent_at(page * page_size + slot * layout.slot_size) is not none
+  }
+}
+
 // Whether all the other pages have the same blocks and bytes as they did.
 pub spec fn Region.only_changed(self, before: Region, page: Int) -> Bool {
   (every other: Int {

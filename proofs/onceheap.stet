@@ -76,3 +76,41 @@ spec fn OnceHeap.opened_nothing(self, before: OnceHeap) -> Bool {
     if before.space.open_page(group) is none { @space.open_page(group) is none }
   }
 }
+
+// Each mapped page that has no live block is some group's idle page, and no group has two.
+proof fn other_pages_are_idle(heap: OnceHeap) {
+  claim heap.region.mapped.size()
+    <= heap.pages_held() + idle_count(heap.space, heap.region, group_count)
+
+  pages = heap.region.mapped.keys()
+  empty = pages.filter(page => not heap.has_block_on(page))
+  idle = range_list(0, group_count).filter(group => is_idle(heap.space, heap.region, group))
+  prove every page in empty { not heap.region.is_held(page) } by {
+    if heap.region.is_held(page) { region.held_page_has_block(heap.region, page) }
+  }
+
+  prove every page in empty {
+    heap.region.mapped.has(page) and is_open(heap.space, heap.region, page)
+  }
+
+  prove empty.all_distinct(page => page)
+  prove every a in 0..empty.size {
+    every b in 0..a {
+      (heap.region.group_on(empty[a]) else 0) != (heap.region.group_on(empty[b]) else 0)
+    }
+  }
+
+  prove empty.all_distinct(page => heap.region.group_on(page) else 0)
+  prove every page in empty {
+    is_idle(heap.space, heap.region, heap.region.group_on(page) else 0)
+  }
+
+  prove every group in 0..group_count { range_list(0, group_count)[group] == group }
+  prove every group in 0..group_count {
+    if is_idle(heap.space, heap.region, group) { idle.has(group) }
+  }
+
+  prove every page in empty { idle.has(heap.region.group_on(page) else 0) }
+  pigeonhole(empty, page => heap.region.group_on(page) else 0, idle)
+  prove pages.size == heap.pages_held() + empty.size
+}
