@@ -267,6 +267,8 @@ pub fn OnceHeap.allocate(edit self, size: Int, lifetime: Lifetime) -> Address
   }
 
   claim never allocates
+  claim never panics except [OnceHeap.add_to_totals]
+  claim terminates
 
   // All of the block's addresses are new. An empty block has one.
   claim if succeeds {
@@ -283,8 +285,7 @@ pub fn OnceHeap.allocate(edit self, size: Int, lifetime: Lifetime) -> Address
     @allocate_large(size)
   }
 
-  @live_blocks += 1
-  @live_bytes += size
+  @add_to_totals(1, size)
   Address(start)
 }
 
@@ -304,6 +305,8 @@ pub fn OnceHeap.free(edit self, address: Address) fails AccessError {
   }
 
   claim never allocates
+  claim never panics except [OnceHeap.add_to_totals]
+  claim terminates
 
   // All of the block's addresses are dead.
   claim if succeeds and (old self).block_at(Int(address)) is some(block) {
@@ -314,8 +317,7 @@ pub fn OnceHeap.free(edit self, address: Address) fails AccessError {
   if block.start != Int(address) { fail :not_block_start(address) }
 
   if block.size <= max_small_size { @free_small(block) } else { @free_large(block) }
-  @live_blocks -= 1
-  @live_bytes -= block.size
+  @add_to_totals(-1, -block.size)
 }
 
 // Fills `out` with the bytes at `offset` from the address.
@@ -329,6 +331,8 @@ pub fn OnceHeap.read(self, address: Address, offset: Int, edit out: [u8]) fails 
   claim if @is_dead(address) { fails :dead(address) }
   claim if succeeds { @holds(Int(address) + offset, out) } else { out == old out }
   claim never allocates
+  claim never panics
+  claim terminates
 
   block = @check_access(address, offset, out.size)
   var done = 0
@@ -350,6 +354,8 @@ pub fn OnceHeap.write(edit self, address: Address, offset: Int, bytes: [u8]) fai
   claim if fails { identical(self, old self) }
   claim if succeeds { @wrote(old self, Int(address) + offset, bytes) }
   claim never allocates
+  claim never panics
+  claim terminates
 
   block = @check_access(address, offset, bytes.size)
   var done = 0
@@ -369,6 +375,8 @@ pub fn OnceHeap.load_byte(self, address: Address, offset: Int) -> u8 fails Acces
   claim if @is_dead(address) { fails :dead(address) }
   claim if succeeds { result == @byte_at(Int(address) + offset) }
   claim never allocates
+  claim never panics
+  claim terminates
 
   @piece(@check_access(address, offset, 1), address, offset, 1)[0]
 }
@@ -380,6 +388,8 @@ pub fn OnceHeap.store_byte(edit self, address: Address, offset: Int, value: u8) 
   claim if fails { identical(self, old self) }
   claim if succeeds { @wrote(old self, Int(address) + offset, [value]) }
   claim never allocates
+  claim never panics
+  claim terminates
 
   block = @check_access(address, offset, 1)
   @piece(block, address, offset, 1)[0] = value
@@ -392,6 +402,8 @@ pub fn OnceHeap.load_int(self, address: Address, offset: Int) -> Int fails Acces
   claim if @is_dead(address) { fails :dead(address) }
   claim if succeeds { @holds(Int(address) + offset, u64.wrap(result).le_bytes()) }
   claim never allocates
+  claim never panics
+  claim terminates
 
   piece = @piece(@check_access(address, offset, 8), address, offset, 8)
   if piece.size == 8 { return Int.wrap(piece.load_le64(0)) }
@@ -412,6 +424,8 @@ pub fn OnceHeap.store_int(edit self, address: Address, offset: Int, value: Int) 
   }
 
   claim never allocates
+  claim never panics
+  claim terminates
 
   block = @check_access(address, offset, 8)
   edit piece = @piece(block, address, offset, 8)
@@ -425,6 +439,8 @@ pub fn OnceHeap.store_int(edit self, address: Address, offset: Int, value: Int) 
 // Whether the address belongs to a block that hasn't been freed.
 pub fn OnceHeap.is_live(self, address: Address) -> Bool {
   claim result == (@block_at(Int(address)) is not none)
+  claim never panics
+  claim terminates
 
   @find_block(Int(address)) is not none
 }
@@ -439,6 +455,8 @@ pub fn OnceHeap.size_of(self, address: Address) -> Int fails AccessError {
   }
 
   claim if fails error { @explains_absence(error, address) }
+  claim never panics
+  claim terminates
 
   @live_block(address).size
 }
@@ -456,6 +474,12 @@ pub fn OnceHeap.table_parts(self) -> Int {
 
   proof page_table.has_few_leaves(@table)
   @table.leaves_in_use
+}
+
+// Neither total can be more than the region's size, but that isn't proved, so they're guarded.
+fn OnceHeap.add_to_totals(edit self, blocks: Int, bytes: Int) {
+  @live_blocks += blocks
+  @live_bytes += bytes
 }
 
 inline fn OnceHeap.allocate_small(edit self, size: SmallSize, lifetime: Lifetime) -> Int {
