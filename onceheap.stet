@@ -7,11 +7,13 @@
 pub module
 
 import ./heap/addresses { AddressSpace, Page }
-import ./heap/groups { Group, SmallSize, group_count, group_of, max_small_size }
+import ./heap/groups { Group, alignment, group_count, group_of, max_small_size }
 import ./heap/page_table { PageTable }
 import ./heap/region { Block, Region }
 
 part proofs/onceheap
+
+pub type SmallSize = groups.SmallSize
 
 pub const page_size = groups.page_size
 
@@ -94,6 +96,8 @@ pub unique type OnceHeap {
     }
   }
 
+  claim every pub method { @space.is_ahead_of(old @space) }
+
   // A dead address stays dead.
   claim every pub method {
     every address: Int {
@@ -144,6 +148,11 @@ pub spec fn OnceHeap.kept_contents(self, before: OnceHeap) -> Bool {
 
 // Whether the heap is past the point where it could issue that address.
 pub spec fn OnceHeap.is_spent(self, address: Int) -> Bool { @space.is_spent(address) }
+
+// Whether all later small blocks of that size and lifetime will be above the address.
+pub spec fn OnceHeap.is_past(self, address: Int, size: SmallSize, lifetime: Lifetime) -> Bool {
+  address < @space.floor(group_of(size, lifetime))
+}
 
 // Whether no block is at that address, and none will be given it.
 pub spec fn OnceHeap.is_dead(self, address: Address) -> Bool {
@@ -276,6 +285,19 @@ pub fn OnceHeap.allocate(edit self, size: Int, lifetime: Lifetime) -> Address
       @is_spent(address) and not (old self).is_spent(address)
     }
   }
+
+  // A block on a new page is above all the earlier ones, and any other is above its group's.
+  claim if succeeds and (old self).pages_needed(size, lifetime) > 0 {
+    every earlier: Int {
+      if (old self).is_spent(earlier) { earlier < Int(result) }
+    }
+  }
+
+  claim if succeeds and 0 <= size <= max_small_size {
+    @is_past(Int(result), size, lifetime) and not (old self).is_past(Int(result), size, lifetime)
+  }
+
+  claim if succeeds { Int(result) > 0 and Int(result) % alignment == 0 }
 
   if size < 0 { fail :negative_size(size) }
 
@@ -483,6 +505,12 @@ fn OnceHeap.add_to_totals(edit self, blocks: Int, bytes: Int) {
 }
 
 inline fn OnceHeap.allocate_small(edit self, size: SmallSize, lifetime: Lifetime) -> Int {
+  claim if succeeds {
+    result == (old @space).floor(group_of(size, lifetime))
+      and @is_past(result, size, lifetime)
+      and result % alignment == 0
+  }
+
   claim if fails error {
     (old self).is_short_of(error, (old self).pages_needed(size, lifetime))
   }
@@ -500,6 +528,7 @@ inline fn OnceHeap.allocate_small(edit self, size: SmallSize, lifetime: Lifetime
 // A large block's pages are consecutive, but its frames needn't be, so any free ones will do.
 fn OnceHeap.allocate_large(edit self, size: Int) -> Int {
   proved require size > max_small_size
+  claim if succeeds { result == old @space.next_page * page_size }
   claim if fails error { (old self).is_short_of(error, size.ceil_div(page_size)) }
   claim if succeeds { @gained(old self, result, size) } else { identical(self, old self) }
   claim @moved_on(old self)
@@ -544,6 +573,7 @@ fn OnceHeap.allocate_large(edit self, size: Int) -> Int {
 
 fn OnceHeap.open_page(edit self, group: Group) {
   proved require @space.open_page(group) is none
+  claim if succeeds { @space.floor(group) == (old @space).floor(group) }
   claim if fails error { (old self).is_short_of(error, 1) }
   claim if succeeds { @space.open_page(group) is not none } else { identical(self, old self) }
   claim @has_same_blocks(old self) and @moved_on(old self)
@@ -556,6 +586,7 @@ fn OnceHeap.open_page(edit self, group: Group) {
 
 // Makes sure that there are addresses and frames for that many new pages, or changes nothing.
 fn OnceHeap.make_room(edit self, pages: Int) {
+  claim @space.next_page == old @space.next_page
   claim if fails error { (old self).is_short_of(error, pages) }
   claim if succeeds {
     pages <= @region.free_count and pages <= @space.pages_left()

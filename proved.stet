@@ -1,4 +1,5 @@
 // Laws about several calls. This file is only here for its proofs, and users can't import it.
+import ./heap/groups { max_small_size }
 import ./onceheap { AccessError, Address, Extent, Lifetime, OnceHeap }
 
 // Every call that can change a heap.
@@ -30,6 +31,26 @@ pub fn allocate_twice(
   later = Int(heap.allocate(second.0, second.1))
 
   (earlier, later)
+}
+
+// Blocks of one size and lifetime get increasing addresses, whatever is done between them.
+pub fn allocate_alike(
+  edit heap: OnceHeap,
+  size: Int,
+  lifetime: Lifetime,
+  calls: [Call],
+) -> (Int, Int) {
+  claim if succeeds { result.0 < result.1 }
+
+  earlier = Int(heap.allocate(size, lifetime))
+  for call in calls {
+    invariant heap.is_spent(earlier)
+    invariant if size <= max_small_size { heap.is_past(earlier, size, lifetime) }
+
+    make(edit heap, call) catch _ {}
+  }
+
+  (earlier, Int(heap.allocate(size, lifetime)))
 }
 
 // Every call that uses a block.

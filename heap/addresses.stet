@@ -47,6 +47,19 @@ pub type AddressSpace {
     }
   }
 
+  claim every pub method { @is_ahead_of(old self) }
+
+// The lowest address that the group's next block could have.
+pub spec fn AddressSpace.floor(self, group: Group) -> Int {
+  remainder = @remainders[group]
+  if remainder.next < remainder.end { remainder.next } else { @next_page * page_size }
+}
+
+// Whether no group has gone backward since then.
+pub spec fn AddressSpace.is_ahead_of(self, before: AddressSpace) -> Bool {
+  every group in 0..group_count { @floor(group) >= before.floor(group) }
+}
+
 // Whether the address has been handed out, or given up.
 pub spec fn AddressSpace.is_spent(self, address: Int) -> Bool {
   page_size <= address < @next_page * page_size and every group in 0..group_count {
@@ -119,6 +132,7 @@ pub fn AddressSpace.close(edit self, group: Group) {
 pub fn AddressSpace.take_slot(edit self, group: Group) -> Int {
   require @open_page(group) is not none
   claim @spent_since(old self, result, slot_size_of(group))
+  claim (old self).floor(group) == result < @floor(group)
   claim is_slot(result, slot_size_of(group)) and (old self).open_page(group) == result / page_size
   claim @only_moved(old self, group)
   claim @open_page(group) is none or @open_page(group) == (old self).open_page(group)

@@ -42,7 +42,11 @@ pub fn group_of(size: SmallSize, lifetime: Lifetime) -> Group {
   Int(classes[(size + alignment - 1) / alignment]) * lifetime_count + Int(lifetime)
 }
 
-pub fn slot_size_of(group: Group) -> SlotSize { slot_sizes[group / lifetime_count] }
+pub fn slot_size_of(group: Group) -> SlotSize {
+  claim result % alignment == 0
+
+  slot_sizes[group / lifetime_count]
+}
 
 // Whether one of a page's slots starts at the address, if they're of that size.
 pub spec fn is_slot(address: Int, slot_size: Int) -> Bool {

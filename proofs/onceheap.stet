@@ -64,9 +64,10 @@ spec fn OnceHeap.has_same_blocks(self, before: OnceHeap) -> Bool {
   every address: Int { @block_at(address) == before.block_at(address) }
 }
 
-// Whether no address has been taken back, and no live block's bytes have changed.
+// Whether no address has been taken back, no group has gone backward, and no live block's bytes
+// have changed.
 spec fn OnceHeap.moved_on(self, before: OnceHeap) -> Bool {
-  @kept_contents(before) and every address: Int {
+  @kept_contents(before) and @space.is_ahead_of(before.space) and every address: Int {
     if before.is_spent(address) { @is_spent(address) }
   }
 }
