@@ -494,7 +494,6 @@ pub fn OnceHeap.pages_in_use(self) -> Int {
 pub fn OnceHeap.table_parts(self) -> Int {
   claim 0 <= result <= @pages_in_use() <= @page_count
 
-  proof page_table.has_few_leaves(@table)
   @table.leaves_in_use
 }
 

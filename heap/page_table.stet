@@ -163,7 +163,6 @@ fn PageTable.prune(edit self, index: u32) {
   proved require index < @leaves.size and @links[index].chain != spare_chain
   proved require @leaves[index].mapped_count == 0
 
-  prove every slot in 0..leaf_size { @leaves[index].frames[slot] == nothing }
   prove every page, _ in @mapped { page / leaf_size != @leaves[index].key }
 
   spec before = self

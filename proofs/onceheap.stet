@@ -94,24 +94,10 @@ proof fn other_pages_are_idle(heap: OnceHeap) {
     heap.region.mapped.has(page) and is_open(heap.space, heap.region, page)
   }
 
-  prove empty.all_distinct(page => page)
-  prove every a in 0..empty.size {
-    every b in 0..a {
-      (heap.region.group_on(empty[a]) else 0) != (heap.region.group_on(empty[b]) else 0)
-    }
-  }
-
-  prove empty.all_distinct(page => heap.region.group_on(page) else 0)
-  prove every page in empty {
-    is_idle(heap.space, heap.region, heap.region.group_on(page) else 0)
-  }
-
   prove every group in 0..group_count { range_list(0, group_count)[group] == group }
   prove every group in 0..group_count {
     if is_idle(heap.space, heap.region, group) { idle.has(group) }
   }
 
-  prove every page in empty { idle.has(heap.region.group_on(page) else 0) }
   pigeonhole(empty, page => heap.region.group_on(page) else 0, idle)
-  prove pages.size == heap.pages_held() + empty.size
 }
