@@ -55,11 +55,6 @@ pub spec fn PageTable.is_pruned(self) -> Bool {
   every index, leaf in @leaves { @links[index].chain == spare_chain or leaf.mapped_count > 0 }
 }
 
-pub proof fn has_few_leaves(table: PageTable) {
-  require table.is_pruned()
-  claim 0 <= table.leaves_in_use <= table.mapped.size()
-}
-
 // Makes a table that can map that many pages at once, however far apart they are.
 pub fn PageTable.new(frame_count: FrameCount) -> PageTable {
   claim result.mapped.is_empty() and result.is_pruned() and result.capacity() == frame_count
@@ -163,6 +158,7 @@ fn PageTable.prune(edit self, index: u32) {
   proved require index < @leaves.size and @links[index].chain != spare_chain
   proved require @leaves[index].mapped_count == 0
 
+  // No mapped page is in this leaf, so none is lost with it.
   prove every page, _ in @mapped { page / leaf_size != @leaves[index].key }
 
   spec before = self

@@ -3,7 +3,7 @@
 // block can reach them.
 import ./addresses { page_limit }
 import ./groups {
-  Group, alignment, group_count, max_padding, max_small_size, is_slot, page_size, slot_size_of,
+  Group, alignment, group_count, is_slot, max_padding, max_small_size, page_size, slot_size_of,
 }
 import ./page_table { FrameCount }
 
@@ -27,6 +27,8 @@ pub data Block { start: Int, size: Int, frame: u32, slot: Int }
 
 // A live block, as proofs see it. Its addresses are start..end, which takes in any padding.
 pub spec data Extent { start: Int, size: Int, end: Int }
+
+pub spec fn Extent.has(self, address: Int) -> Bool { @start <= address < @end }
 
 pub type Region {
   pages: List<[u8; page_size]>,
@@ -73,19 +75,6 @@ pub spec fn Region.group_on(self, page: Int) -> Int? {
 // Whether the page is mapped, and has a live block.
 pub spec fn Region.is_held(self, page: Int) -> Bool {
   @mapped.get(page) is some(frame) and @layouts[frame].live_count > 0
-}
-
-pub proof fn held_page_has_block(region: Region, page: Int) {
-  require region.is_held(page)
-  claim any address in page * page_size..(page + 1) * page_size {
-    region.extent_at(address) is not none
-  }
-
-  frame = region.mapped.get(page) else never
-  layout = region.layouts[frame]
-  if region.marks[frame].find_where(mark => mark != 0) is some(slot) {
-    prove region.extent_at(page * page_size + slot * layout.slot_size) is not none
-  }
 }
 
 // Whether all the other pages have the same blocks and bytes as they did.
@@ -146,6 +135,7 @@ pub fn Region.take_for_large_block(edit self, start: Int, size: Size, page: Proo
   frame
 }
 
+// Whether there's a free frame, and the page is one that could be given it.
 pub spec fn Region.can_take(self, page: Int) -> Bool {
   @free_count > 0 and 1 <= page < page_limit and not @mapped.has(page)
 }
@@ -198,6 +188,7 @@ pub fn Region.is_empty(self, frame: u32) -> Bool { @layouts[frame].live_count ==
 
 pub fn Region.group_in(self, frame: u32) -> Group { @layouts[frame].group }
 
+// Makes a small block live, in an empty slot of its group's page.
 pub fn Region.add_block(edit self, frame: u32, address: Int, size: Size) {
   spec page = address / page_size
   spec slot_size = slot_size_of((old self).group_on(page) else 0)
@@ -213,8 +204,6 @@ pub fn Region.add_block(edit self, frame: u32, address: Int, size: Size) {
 
   @mark(frame, address, size)
 }
-
-pub spec fn Extent.has(self, address: Int) -> Bool { @start <= address < @end }
 
 // Whether nothing has changed but which blocks are live on that page.
 pub spec fn Region.only_marked(self, before: Region, page: Int) -> Bool {

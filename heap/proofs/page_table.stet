@@ -92,3 +92,9 @@ spec fn moved_to_front(links: [Link], index: Int, chain: Int, first: Int) -> [Li
   rank = if 0 <= first < links.size { links[first].rank + 1 } else { 0 }
   if 0 <= index < links.size { links.with_item_at(index, Link { chain, rank }) } else { links }
 }
+
+// Each leaf in use has a page of its own, which is why a spare is left whenever a frame is.
+proof fn has_few_leaves(table: PageTable) {
+  require table.is_pruned()
+  claim 0 <= table.leaves_in_use <= table.mapped.size()
+}

@@ -90,3 +90,17 @@ spec fn extent_in(layout: Layout, marks: [u8], offset: Int) -> Extent? {
 
   Extent { start, size: layout.slot_size - (mark - 1), end: start + room }
 }
+
+// A frame's count of live blocks is never above 0 with no block to show for it.
+pub proof fn held_page_has_block(region: Region, page: Int) {
+  require region.is_held(page)
+  claim any address in page * page_size..(page + 1) * page_size {
+    region.extent_at(address) is not none
+  }
+
+  frame = region.mapped.get(page) else never
+  layout = region.layouts[frame]
+  if region.marks[frame].find_where(mark => mark != 0) is some(slot) {
+    prove region.extent_at(page * page_size + slot * layout.slot_size) is not none
+  }
+}

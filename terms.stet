@@ -1,0 +1,123 @@
+// The words that OnceHeap's claims are written in. None of this is compiled.
+part of onceheap
+
+// A live block, as claims see it. Its addresses are start..end, which takes in any padding.
+pub type Extent = region.Extent
+
+// The live block that has the address.
+pub spec fn OnceHeap.block_at(self, address: Int) -> Extent? { @region.extent_at(address) }
+
+// The byte at a live address.
+pub spec fn OnceHeap.byte_at(self, address: Int) -> u8 { @region.byte_at(address) }
+
+// Whether those bytes are at that address.
+pub spec fn OnceHeap.holds(self, start: Int, bytes: [u8]) -> Bool {
+  every address in start..start + bytes.size { @byte_at(address) == bytes[address - start] }
+}
+
+// Whether those bytes have been put at that address, and no other byte has changed.
+pub spec fn OnceHeap.wrote(self, before: OnceHeap, start: Int, bytes: [u8]) -> Bool {
+  every address: Int {
+    is_written = start <= address < start + bytes.size
+    @byte_at(address) == if is_written { bytes[address - start] } else { before.byte_at(address) }
+  }
+}
+
+// Whether each block that was live, and still is, has the same bytes.
+pub spec fn OnceHeap.kept_contents(self, before: OnceHeap) -> Bool {
+  every address: Int {
+    if before.block_at(address) is not none and @block_at(address) is not none {
+      @byte_at(address) == before.byte_at(address)
+    }
+  }
+}
+
+// Whether the heap is past the point where it could issue that address.
+pub spec fn OnceHeap.is_spent(self, address: Int) -> Bool { @space.is_spent(address) }
+
+// Whether all later small blocks of that size and lifetime will be above the address.
+pub spec fn OnceHeap.is_past(self, address: Int, size: SmallSize, lifetime: Lifetime) -> Bool {
+  address < @space.floor(group_of(size, lifetime))
+}
+
+// Whether no block is at that address, and none will be given it.
+pub spec fn OnceHeap.is_dead(self, address: Address) -> Bool {
+  @is_spent(Int(address)) and @block_at(Int(address)) is none
+}
+
+// Whether the virtual page has real bytes behind it.
+pub spec fn OnceHeap.has_frame(self, page: Int) -> Bool { @table.mapped.has(page) }
+
+// Whether any of the page's addresses is a live block's.
+pub spec fn OnceHeap.has_block_on(self, page: Int) -> Bool {
+  any address in page * page_size..(page + 1) * page_size { @block_at(address) is not none }
+}
+
+// How many pages live blocks are holding.
+pub spec fn OnceHeap.pages_held(self) -> Int {
+  @region.mapped.keys().count(page => @has_block_on(page))
+}
+
+// How many new pages a block would take.
+pub spec fn OnceHeap.pages_needed(self, size: Int, lifetime: Lifetime) -> Int {
+  if size > max_small_size { return size.ceil_div(page_size) }
+  Int(size >= 0 and @space.open_page(group_of(size, lifetime)) is none)
+}
+
+// Whether that's a true reason to refuse a block which takes so many new pages.
+pub spec fn OnceHeap.is_short_of(self, error: AllocationError, pages: Int) -> Bool {
+  match error {
+    :out_of_memory => pages > @page_count - @pages_held()
+    :out_of_addresses => pages > @space.pages_left()
+    :negative_size(_) => false
+  }
+}
+
+// Whether the address is in a live block, and the `count` bytes at `offset` from it are within that
+// block's size.
+pub spec fn OnceHeap.can_reach(self, address: Address, offset: Int, count: Int) -> Bool {
+  target = Int(address) + offset
+  @block_at(Int(address)) is some(block)
+    and block.start <= target
+    and target + count <= block.start + block.size
+}
+
+// Whether that's the failure for an address that no live block has.
+pub spec fn OnceHeap.explains_absence(self, error: AccessError, address: Address) -> Bool {
+  error == if @is_spent(Int(address)) { :dead(address) } else { :unissued(address) }
+}
+
+// Whether that's the failure for an access that can't be made.
+pub spec fn OnceHeap.explains(
+  self,
+  error: AccessError,
+  address: Address,
+  offset: Int,
+  count: Int,
+) -> Bool {
+  block = @block_at(Int(address)) else return @explains_absence(error, address)
+  error is :out_of_bounds(overrun)
+    and (overrun.address, overrun.offset, overrun.count) == (address, offset, count)
+    and (Int(overrun.block), overrun.block_size) == (block.start, block.size)
+}
+
+// Whether the only change to the live blocks is a new one of `size` zeros, on new addresses.
+pub spec fn OnceHeap.gained(self, before: OnceHeap, start: Int, size: Int) -> Bool {
+  @block_at(start) is some(block)
+    and block.start == start
+    and block.size == size
+    and every address: Int {
+      if block.has(address) {
+        @block_at(address) == block and not before.is_spent(address) and @byte_at(address) == 0
+      } else {
+        @block_at(address) == before.block_at(address)
+      }
+    }
+}
+
+// Whether the only change to the live blocks is that the one which started there has gone.
+pub spec fn OnceHeap.lost(self, before: OnceHeap, start: Int) -> Bool {
+  before.block_at(start) is some(block) and every address: Int {
+    @block_at(address) == if block.has(address) { none } else { before.block_at(address) }
+  }
+}
