@@ -7,13 +7,11 @@
 pub module
 
 import ./heap/addresses { AddressSpace, Page }
-import ./heap/groups { Group, alignment, group_count, group_of, max_small_size }
+import ./heap/groups { Group, SmallSize, alignment, group_count, group_of, max_small_size }
 import ./heap/page_table { PageTable }
 import ./heap/region { Block, Region }
 
 part terms, proofs/onceheap
-
-pub type SmallSize = groups.SmallSize
 
 pub const page_size = groups.page_size
 
@@ -96,6 +94,8 @@ pub unique type OnceHeap {
     }
   }
 
+  claim every pub method { @page_count == old @page_count }
+
   // No group goes back to a lower address.
   claim every pub method { @space.is_ahead_of(old @space) }
 
@@ -130,9 +130,12 @@ pub proof fn dead_page_is_recycled(heap: OnceHeap, page: Int) {
 
 // Makes a heap with page_count * page_size bytes for blocks. It takes all of its memory now.
 pub fn OnceHeap.new(page_count: PageCount) -> OnceHeap {
+  claim result.page_count == page_count
   claim every address: Int {
     result.block_at(address) is none and not result.is_spent(address)
   }
+
+  claim never panics
 
   OnceHeap {
     space: AddressSpace.new(),
@@ -173,7 +176,7 @@ pub fn OnceHeap.allocate(edit self, size: Int, lifetime: Lifetime) -> Address
     }
   }
 
-  claim if succeeds and 0 <= size <= max_small_size {
+  claim if succeeds {
     @is_past(Int(result), size, lifetime) and not (old self).is_past(Int(result), size, lifetime)
   }
 

@@ -1,5 +1,4 @@
 // Laws about several calls. This file is only here for its proofs, and users can't import it.
-import ./heap/groups { max_small_size }
 import ./onceheap { AccessError, Address, Extent, Lifetime, OnceHeap }
 
 // Every call that can change a heap.
@@ -44,8 +43,7 @@ pub fn allocate_alike(
 
   earlier = Int(heap.allocate(size, lifetime))
   for call in calls {
-    invariant heap.is_spent(earlier)
-    invariant if size <= max_small_size { heap.is_past(earlier, size, lifetime) }
+    invariant heap.is_past(earlier, size, lifetime)
 
     make(edit heap, call) catch _ {}
   }

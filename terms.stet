@@ -35,8 +35,9 @@ pub spec fn OnceHeap.kept_contents(self, before: OnceHeap) -> Bool {
 // Whether the heap is past the point where it could issue that address.
 pub spec fn OnceHeap.is_spent(self, address: Int) -> Bool { @space.is_spent(address) }
 
-// Whether all later small blocks of that size and lifetime will be above the address.
-pub spec fn OnceHeap.is_past(self, address: Int, size: SmallSize, lifetime: Lifetime) -> Bool {
+// Whether all later blocks of that size and lifetime will be above the address.
+pub spec fn OnceHeap.is_past(self, address: Int, size: Int, lifetime: Lifetime) -> Bool {
+  if not 0 <= size <= max_small_size { return address < @space.next_page * page_size }
   address < @space.floor(group_of(size, lifetime))
 }
 
@@ -106,6 +107,7 @@ pub spec fn OnceHeap.gained(self, before: OnceHeap, start: Int, size: Int) -> Bo
   @block_at(start) is some(block)
     and block.start == start
     and block.size == size
+    and block.end >= start + max(size, 1)
     and every address: Int {
       if block.has(address) {
         @block_at(address) == block and not before.is_spent(address) and @byte_at(address) == 0

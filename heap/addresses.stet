@@ -57,7 +57,8 @@ pub spec fn AddressSpace.floor(self, group: Group) -> Int {
 
 // Whether no group has gone backward since then.
 pub spec fn AddressSpace.is_ahead_of(self, before: AddressSpace) -> Bool {
-  every group in 0..group_count { @floor(group) >= before.floor(group) }
+  @next_page >= before.next_page
+    and every group in 0..group_count { @floor(group) >= before.floor(group) }
 }
 
 // Whether the address has been handed out, or given up.
