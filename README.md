@@ -71,17 +71,25 @@ bench/main.stet times a 256 MiB region. Build and run it with `stet build bench/
 
 ## What's proved, and what's tested
 
-Proved, for every call that returns or fails:
-- No address is issued twice. Two blocks never share even one address, whatever is done between their allocations (proved.stet).
-- An address that has been issued, and that `is_live` says is no longer live, is refused as `:dead` by every access and by `free`. That `is_live` gives the right answer is only tested.
-- A call that's refused changes nothing.
-- Allocating, freeing, reading and writing never call the system's allocator.
+Proved, for a heap of any size and any series of calls:
+- **No address is issued twice.** Two blocks never share even one address, whatever is done between their allocations.
+- **A freed block stays dead.** `free` makes all of its block's addresses dead, and no later call brings one back. Every read, write, load, store, `size_of` or `free` through one fails as `:dead`.
+- **A live block is left alone.** It keeps its address and size until it's freed. It starts as zeros, and a write or a store changes just the bytes that it names. A read or a load returns what's there.
+- **An access can't leave its block.** It succeeds exactly when its address is live and its bytes are within the block's size. `free` succeeds exactly when it's given a live block's start. Otherwise each gives the failure in the table above, with the right address, offset and sizes in it.
+- **A closed page with no live block is recycled at once.** Between calls, no page whose addresses are all dead has real bytes, and a page is only open while it has room for another block.
+- **The table keeps nothing for a recycled page.** Each of its parts maps a page that's in use, so `table_parts()` is never more than `pages_in_use()`.
+- **A block is only refused for cause.** `:out_of_memory` means that it needs more new pages than live blocks have left over, and `:out_of_addresses` that it needs more than are left below the last address.
+- **Addresses increase.** A block on a new page is above all the earlier ones, and any block is above the earlier ones of its size and lifetime. Each is a multiple of 16, and none is 0.
+- **A call that's refused changes nothing.**
+- Allocating, freeing and the accesses always end, and never call the system's allocator. They can't panic, apart from the two sums below.
 
-Only tested, against a plain version that remembers every block (tests/model.tests), and by sending 16 GiB of blocks through a 4 MiB region (test/aging.stet):
-- A block is live until it's freed, and never again.
-- A live block stays at its address, and its contents change only when it's written to.
-- An access can't leave its block.
-- A closed page is recycled by the call that frees its last block, and the table keeps no empty part.
-- Addresses increase as described above, and an allocation is refused only for the reasons above.
+The claims are on the type and its calls in onceheap.stet, in words that terms.stet defines. proved.stet has those about several calls. The proofs go down through the page table and the region to the real bytes, and none of them runs in your program.
 
-The package's own indexes and sums are checked at run time where they aren't proved, so a bug there would panic.
+Only tested, mostly against a plain version that remembers every block (tests/model.tests):
+- Which blocks share a page. That blocks of different lifetimes never do, and that each gets the smallest slot that holds it.
+- That an empty open page keeps its bytes until they're needed, and which failure you get if both memory and addresses have run out.
+- That the last address is just short of 2^63.
+- `live_blocks` and `live_bytes`. Their sums are checked for overflow at run time.
+- The exact value of `table_parts()`, the failures' messages, and `hex()`.
+
+test/aging.stet also sends 16 GiB of blocks through a 4 MiB region, in the built code. Speed and the 9% for bookkeeping are only measured.
