@@ -83,7 +83,7 @@ Proved, for a heap of any size and any series of calls:
 - **A call that's refused changes nothing.**
 - Allocating, freeing and the accesses always end, and never call the system's allocator. They can't panic, apart from the two sums below.
 
-The claims are on the type and its calls in onceheap.stet, in words that terms.stet defines. proved.stet has those about several calls. The proofs go down through the page table and the region to the real bytes, and none of them runs in your program.
+The claims are on the type and its calls in onceheap.stet, in words that terms.stet defines. proved.stet has those about several calls. The proofs go down through the page table and the region to the real bytes, and none of them runs in your program. Your own release does prove some of them again, which takes about half a minute the first time.
 
 Only tested, mostly against a plain version that remembers every block (tests/model.tests):
 - Which blocks share a page. That blocks of different lifetimes never do, and that each gets the smallest slot that holds it.
