@@ -254,6 +254,14 @@ test "all the empty open pages are given up at once, and their unused ends are d
   expect heap.size_of(skipped) fails :dead(skipped)
 }
 
+test "a page with a live block stays open when the empty ones are given up" {
+  var heap = OnceHeap.new(2)
+  kept = heap.allocate(16, :long)
+  heap.free(heap.allocate(16, :short))
+  _ = heap.allocate(each(100, page_size), :short)
+  expect heap.allocate(16, :long) == kept + 16
+}
+
 // No test could run for long enough to use up the addresses, so this skips all but the last few.
 fn heap_near_the_end(page_count: PageCount, pages_left: Int) -> OnceHeap {
   var heap = OnceHeap.new(page_count)

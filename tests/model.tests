@@ -215,3 +215,19 @@ test "a page closes with the last block that fits on it, whatever the size" {
     expect heap.pages_in_use() == 0 and heap.table_parts() == 0
   }
 }
+
+// The test above counts what the heap puts on a page, so this checks that no more would have fit.
+test "a page is filled from end to end, and takes at most twice its blocks' size" {
+  for size in 0..=page_size / 2 {
+    var heap = OnceHeap.new(1)
+    first = heap.allocate(size, :medium)
+    slot_size = Int(heap.allocate(size, :medium) - first)
+    fits = page_size / slot_size
+    for slot in 2..fits {
+      expect heap.allocate(size, :medium) == first + Address(slot * slot_size)
+    }
+
+    expect heap.allocate(size, :medium) fails :out_of_memory
+    expect page_size <= 2 * fits * max(size, 8)
+  }
+}
