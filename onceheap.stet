@@ -99,6 +99,9 @@ pub unique type OnceHeap {
   // No group goes back to a lower address.
   claim every pub method { @space.is_ahead_of(old @space) }
 
+  // Only an allocation uses up addresses, or closes a page.
+  claim every pub method except [allocate] { identical(@space, old @space) }
+
   // A dead address stays dead.
   claim every pub method {
     every address: Int {
@@ -181,6 +184,9 @@ pub fn OnceHeap.allocate(edit self, size: Int, lifetime: Lifetime) -> Address
   }
 
   claim if succeeds { Int(result) > 0 and Int(result) % alignment == 0 }
+
+  // A page with a live block is filled slot by slot, and isn't closed until it's full.
+  claim if succeeds { @filled_in_order(old self, Int(result), size, lifetime) }
 
   if size < 0 { fail :negative_size(size) }
 
@@ -398,12 +404,20 @@ inline fn OnceHeap.allocate_small(edit self, size: SmallSize, lifetime: Lifetime
   }
 
   claim if succeeds { @gained(old self, result, size) } else { identical(self, old self) }
+  claim if succeeds { @filled_in_order(old self, result, size, lifetime) }
   claim @moved_on(old self)
 
   group = group_of(size, lifetime)
   if @space.open_page(group) is none { @open_page(group) }
+  spec opened = self
   start = @space.take_slot(group)
   @region.add_block(@open_frames[group], start, size)
+
+  // The other groups are on other pages, so the new block changes nothing for them.
+  prove every other in 0..group_count {
+    other == group or @next_shared_slot(other) == opened.next_shared_slot(other)
+  }
+
   start
 }
 
@@ -413,7 +427,7 @@ fn OnceHeap.allocate_large(edit self, size: Int) -> Int {
   claim if succeeds { result == old @space.next_page * page_size }
   claim if fails error { (old self).is_short_of(error, size.ceil_div(page_size)) }
   claim if succeeds { @gained(old self, result, size) } else { identical(self, old self) }
-  claim @moved_on(old self)
+  claim @moved_on(old self) and @kept_shared_slots(old self, none)
 
   pages = size.ceil_div(page_size)
   @make_room(pages)
@@ -459,7 +473,7 @@ fn OnceHeap.open_page(edit self, group: Group) {
   claim if succeeds { @space.floor(group) == (old @space).floor(group) }
   claim if fails error { (old self).is_short_of(error, 1) }
   claim if succeeds { @space.open_page(group) is not none } else { identical(self, old self) }
-  claim @has_same_blocks(old self) and @moved_on(old self)
+  claim @has_same_blocks(old self) and @moved_on(old self) and @kept_shared_slots(old self, none)
 
   @make_room(1)
   page = @space.open(group)
@@ -478,6 +492,7 @@ fn OnceHeap.make_room(edit self, pages: Int) {
   }
 
   claim @has_same_blocks(old self) and @moved_on(old self) and @opened_nothing(old self)
+  claim @kept_shared_slots(old self, none)
 
   proof other_pages_are_idle(self)
   shortfall = pages - @region.free_count
@@ -515,12 +530,14 @@ fn OnceHeap.recycle_idle_pages(edit self) {
     == before.region.free_count + idle_count(before.space, before.region, group_count)
   claim @space.next_page == before.space.next_page
   claim @has_same_blocks(before) and @moved_on(before) and @opened_nothing(before)
+  claim @kept_shared_slots(before, none)
 
   for group in 0..group_count {
     invariant @region.free_count
       == before.region.free_count + idle_count(before.space, before.region, group)
     invariant @space.next_page == before.space.next_page
     invariant @has_same_blocks(before) and @moved_on(before) and @opened_nothing(before)
+    invariant @kept_shared_slots(before, none)
     invariant every later in group..group_count {
       is_idle(@space, @region, later) == is_idle(before.space, before.region, later)
     }
@@ -539,6 +556,7 @@ fn OnceHeap.recycle_if_idle(edit self, group: Group) {
     == before.region.free_count + Int(is_idle(before.space, before.region, group))
   claim @space.next_page == before.space.next_page
   claim @has_same_blocks(before) and @moved_on(before) and @opened_nothing(before)
+  claim @kept_shared_slots(before, none)
   claim every other in 0..group_count {
     other == group or is_idle(@space, @region, other) == is_idle(before.space, before.region, other)
   }

@@ -65,6 +65,38 @@ pub spec fn OnceHeap.pages_needed(self, size: Int, lifetime: Lifetime) -> Int {
   Int(size >= 0 and @space.open_page(group_of(size, lifetime)) is none)
 }
 
+// Where the group's next block will go, if that's on a page which has a live block.
+spec fn OnceHeap.next_shared_slot(self, group: Group) -> Int? {
+  page = try @space.open_page(group)
+  if @region.is_held(page) { @space.floor(group) } else { none }
+}
+
+// Whether each group that was filling such a page is still at the same slot, apart from `moved`.
+spec fn OnceHeap.kept_shared_slots(self, before: OnceHeap, moved: Group?) -> Bool {
+  every group in 0..group_count {
+    if group != moved and before.next_shared_slot(group) is some(slot) {
+      @next_shared_slot(group) == slot
+    }
+  }
+}
+
+// Whether a new block at `start` took just its group's next slot, and cost no other group the room
+// beside a live block.
+pub spec fn OnceHeap.filled_in_order(
+  self,
+  before: OnceHeap,
+  start: Int,
+  size: Int,
+  lifetime: Lifetime,
+) -> Bool {
+  if not 0 <= size <= max_small_size { return @kept_shared_slots(before, none) }
+  group = group_of(size, lifetime)
+  slot_size = groups.slot_size_of(group)
+  start == before.space.floor(group)
+    and (groups.is_last_slot(start, slot_size) or @next_shared_slot(group) == start + slot_size)
+    and @kept_shared_slots(before, group)
+}
+
 // Whether that's a true reason to refuse a block which takes so many new pages.
 pub spec fn OnceHeap.is_short_of(self, error: AllocationError, pages: Int) -> Bool {
   match error {

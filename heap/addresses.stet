@@ -1,6 +1,6 @@
 // Hands out virtual addresses, each of them once. It knows nothing of the bytes behind them, and
 // has no way to take an address back.
-import ./groups { Group, group_count, is_slot, page_size, slot_size_of }
+import ./groups { Group, group_count, is_last_slot, is_slot, page_size, slot_size_of }
 
 // Every page is below this one, so that the address of a page's end fits in an Int.
 pub const page_limit = (1 << 51) - 1
@@ -76,7 +76,7 @@ pub spec fn AddressSpace.spent_since(self, before: AddressSpace, start: Int, cou
 // Whether all the other groups are where they were.
 pub spec fn AddressSpace.only_moved(self, before: AddressSpace, group: Int) -> Bool {
   every other in 0..group_count {
-    other == group or @open_page(other) == before.open_page(other)
+    other == group or @remainders[other] == before.remainders[other]
   }
 }
 
@@ -137,6 +137,11 @@ pub fn AddressSpace.take_slot(edit self, group: Group) -> Int {
   claim is_slot(result, slot_size_of(group)) and (old self).open_page(group) == result / page_size
   claim @only_moved(old self, group)
   claim @open_page(group) is none or @open_page(group) == (old self).open_page(group)
+  claim if is_last_slot(result, slot_size_of(group)) {
+    @open_page(group) is none
+  } else {
+    @open_page(group) is not none and @floor(group) == result + slot_size_of(group)
+  }
 
   slot_size = slot_size_of(group)
   address = @remainders[group].next

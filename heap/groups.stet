@@ -53,3 +53,8 @@ pub spec fn is_slot(address: Int, slot_size: Int) -> Bool {
   offset = address % page_size
   address >= 0 and slot_size > 0 and offset % slot_size == 0 and offset + slot_size <= page_size
 }
+
+// Whether the page has no room for another slot after the one at that address.
+pub spec fn is_last_slot(address: Int, slot_size: Int) -> Bool {
+  address % page_size + 2 * slot_size > page_size
+}
