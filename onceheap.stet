@@ -133,7 +133,7 @@ pub proof fn dead_page_is_recycled(heap: OnceHeap, page: Int) {
 
 // Makes a heap with page_count * page_size bytes for blocks. It takes all of its memory now.
 pub fn OnceHeap.new(page_count: PageCount) -> OnceHeap {
-  claim result.page_count == page_count
+  claim result.page_count == page_count and result.space.next_page == 1
   claim every address: Int {
     result.block_at(address) is none and not result.is_spent(address)
   }
@@ -164,6 +164,11 @@ pub fn OnceHeap.allocate(edit self, size: Int, lifetime: Lifetime) -> Address
   claim never allocates
   claim never panics except [OnceHeap.add_to_totals]
   claim terminates
+
+  // It uses up no more pages of addresses than it needs.
+  claim if succeeds {
+    @space.next_page == old @space.next_page + (old self).pages_needed(size, lifetime)
+  }
 
   // All of the block's addresses are new. An empty block has one.
   claim if succeeds {
@@ -405,6 +410,10 @@ inline fn OnceHeap.allocate_small(edit self, size: SmallSize, lifetime: Lifetime
 
   claim if succeeds { @gained(old self, result, size) } else { identical(self, old self) }
   claim if succeeds { @filled_in_order(old self, result, size, lifetime) }
+  claim if succeeds {
+    @space.next_page == old @space.next_page + (old self).pages_needed(size, lifetime)
+  }
+
   claim @moved_on(old self)
 
   group = group_of(size, lifetime)
@@ -425,6 +434,10 @@ inline fn OnceHeap.allocate_small(edit self, size: SmallSize, lifetime: Lifetime
 fn OnceHeap.allocate_large(edit self, size: Int) -> Int {
   proved require size > max_small_size
   claim if succeeds { result == old @space.next_page * page_size }
+  claim if succeeds {
+    @space.next_page == old @space.next_page + size.ceil_div(page_size)
+  }
+
   claim if fails error { (old self).is_short_of(error, size.ceil_div(page_size)) }
   claim if succeeds { @gained(old self, result, size) } else { identical(self, old self) }
   claim @moved_on(old self) and @kept_shared_slots(old self, none)
@@ -471,6 +484,7 @@ fn OnceHeap.allocate_large(edit self, size: Int) -> Int {
 fn OnceHeap.open_page(edit self, group: Group) {
   proved require @space.open_page(group) is none
   claim if succeeds { @space.floor(group) == (old @space).floor(group) }
+  claim if succeeds { @space.next_page == old @space.next_page + 1 }
   claim if fails error { (old self).is_short_of(error, 1) }
   claim if succeeds { @space.open_page(group) is not none } else { identical(self, old self) }
   claim @has_same_blocks(old self) and @moved_on(old self) and @kept_shared_slots(old self, none)

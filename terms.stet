@@ -101,7 +101,7 @@ pub spec fn OnceHeap.filled_in_order(
 pub spec fn OnceHeap.is_short_of(self, error: AllocationError, pages: Int) -> Bool {
   match error {
     :out_of_memory => pages > @page_count - @pages_held()
-    :out_of_addresses => pages > @space.pages_left()
+    :out_of_addresses => (@space.next_page + pages) * page_size > Int.max_value()
     :negative_size(_) => false
   }
 }
