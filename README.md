@@ -28,7 +28,7 @@ demo/main.stet is a longer example, with a linked list. Build and run it with `s
 
 | Call | What it does |
 |-|-|
-| `OnceHeap.new(page_count)` | Makes a heap. It takes all of its memory at once, and can't be copied. |
+| `OnceHeap.new(page_count)` | Makes a heap, which can't be copied. It takes all of its memory at once, and stops the program if the machine hasn't that much, or if `page_count` isn't from 1 to 2^32 - 1. |
 | `allocate(size, lifetime)` | Returns the address of `size` zero bytes, aligned to 16. The size can be from 0 to the whole region. The lifetime is your guess: `:short`, `:medium` or `:long`. |
 | `free(address)` | Frees the block that starts there. |
 | `read(address, offset, edit out)`, `write(address, offset, bytes)` | Copies bytes out or in. |
@@ -38,16 +38,16 @@ demo/main.stet is a longer example, with a linked list. Build and run it with `s
 
 `Int(address)` and `Address(number)` convert an address, so you can store one in a block, and `address.hex()` prints it. No block is at 0, so that can be your null. The same calls always give the same addresses, and an address only means something to the heap that issued it.
 
-An access's address picks the block, and may point anywhere in it. Its offset can't leave that block. **Pass an index as the offset, and don't add it to the address,** since a sum that runs past the end could be the address of a live neighbor.
+An access's address picks the block, and may point anywhere in it. Its offset can't leave that block. **Pass an index as the offset, and don't add it to the address,** since a sum that runs past the end could be the address of a live neighbor, even after your block is freed. That goes for an address just past the end, too.
 
 | Failure | When |
 |-|-|
-| `:dead(address)` | The block there was freed. A second `free` gets this too. |
-| `:unissued(address)` | The address is null, or the heap hasn't reached it yet. |
+| `:dead(address)` | The block there was freed. A second `free` gets this too, and so does an address that the heap skipped, such as the unused end of a full page. |
+| `:unissued(address)` | The address is below 0x1000, as null is, or the heap hasn't reached it yet. |
 | `:out_of_bounds(overrun)` | The access doesn't fit in the size that the block was allocated with. |
 | `:not_block_start(address)` | `free` was given an address in the middle of a block. |
 | `:negative_size(size)` | `allocate` was asked for less than nothing. |
-| `:out_of_memory` | Live blocks are holding the pages that the new block needs. |
+| `:out_of_memory` | Live blocks are holding the pages that the new block needs, or it's larger than the whole region. |
 | `:out_of_addresses` | The heap has been through 2^63 bytes of addresses. It never starts again. |
 
 ## How it works
@@ -56,7 +56,9 @@ Blocks of up to 2,048 bytes are grouped by size and lifetime. Each group fills o
 
 When a closed page's last block is freed, that call recycles its bytes, and prunes its part of the table if that's now empty. Bookkeeping is set aside at the start, and is about 9% on top of the region, whatever the heap's age.
 
-A slot is never reused, so **one live block holds its whole page.** That's what the lifetime is for: a `:long` block doesn't land among `:short` ones and hold their page. Allow a page for each size and lifetime that's in use, on top of your data.
+A slot is never reused, so **one live block holds its whole page.** That's what the lifetime is for: a `:long` block doesn't land among `:short` ones and hold their page.
+
+To choose a `page_count`, allow twice the size of your data, since a block is rounded up to a slot of at least 16 bytes, or to whole pages. Add a page for each size and lifetime that's in use, which is at most 69, and one for each small block that will outlive its neighbors.
 
 ## Speed
 
@@ -78,17 +80,19 @@ Proved, for a heap of any size and any series of calls:
 - **An access can't leave its block.** It succeeds exactly when its address is live and its bytes are within the block's size. `free` succeeds exactly when it's given a live block's start. Otherwise each gives the failure in the table above, with the right address, offset and sizes in it.
 - **A closed page with no live block is recycled at once.** Between calls, no page whose addresses are all dead has real bytes, and a page is only open while it has room for another block.
 - **The table keeps nothing for a recycled page.** Each of its parts maps a page that's in use, so `table_parts()` is never more than `pages_in_use()`.
-- **A block is only refused for cause.** `:out_of_memory` means that it needs more new pages than live blocks have left over, and `:out_of_addresses` that it needs more than are left below the last address.
+- **A block is only refused for cause.** `:out_of_memory` means that it needs more new pages than live blocks have left over, and `:out_of_addresses` that its pages would reach 2^63. A page with a live block is filled slot by slot, and isn't closed until it's full.
 - **Addresses increase.** A block on a new page is above all the earlier ones, and any block is above the earlier ones of its size and lifetime. Each is a multiple of 16, and none is 0.
 - **A call that's refused changes nothing.**
-- Allocating, freeing and the accesses always end, and never call the system's allocator. They can't panic, apart from the two sums below.
+- Allocating, freeing and the accesses always end. They can't panic, apart from the two sums below. In a native build, they never call the system's allocator.
 
 The claims are on the type and its calls in onceheap.stet, in words that terms.stet defines. proved.stet has those about several calls. The proofs go down through the page table and the region to the real bytes, and none of them runs in your program. Your own release does prove some of them again, which takes about half a minute the first time.
 
+A program that says `must not panic` can't use this package, though one that says `must only panic explicitly` can. Your own `claim never panics` can cover the accesses, but not `allocate` or `free`.
+
 Only tested, mostly against a plain version that remembers every block (tests/model.tests):
-- Which blocks share a page. That blocks of different lifetimes never do, and that each gets the smallest slot that holds it.
+- That blocks of different lifetimes never share a page.
+- That each block gets the smallest slot that holds it, and that a full page is at least half data if its blocks have 8 bytes or more.
 - That an empty open page keeps its bytes until they're needed, and which failure you get if both memory and addresses have run out.
-- That the last address is just short of 2^63.
 - `live_blocks` and `live_bytes`. Their sums are checked for overflow at run time.
 - The exact value of `table_parts()`, the failures' messages, and `hex()`.
 
