@@ -58,7 +58,7 @@ When a closed page's last block is freed, that call recycles its bytes, and prun
 
 A slot is never reused, so **one live block holds its whole page.** That's what the lifetime is for: a `:long` block doesn't land among `:short` ones and hold their page.
 
-To choose a `page_count`, allow twice the size of your data, since a block is rounded up to a slot of at least 16 bytes, or to whole pages. Add a page for each size and lifetime that's in use, which is at most 69, and one for each small block that will outlive its neighbors.
+To choose a `page_count`, allow twice the size of your data, counting each block as at least 8 bytes, since blocks are rounded up to slots or to whole pages. Add a page for each size and lifetime that's in use, which is at most 69, and one for each small block that will outlive its neighbors.
 
 ## Speed
 
