@@ -9,14 +9,19 @@ pub module
 import ./heap/addresses { AddressSpace, Page }
 import ./heap/groups { Group, SmallSize, alignment, group_count, group_of, max_small_size }
 import ./heap/page_table { PageTable }
+import ./heap/places
 import ./heap/region { Block, Region }
 
-part terms, proofs/onceheap
+part explain, terms, proofs/onceheap
 
 pub const page_size = groups.page_size
 
 // How many pages of real bytes a heap has.
 pub type PageCount = page_table.FrameCount
+
+// A number that the runtime picks, such as a line of the program that it's running.
+pub type Place = places.Place
+pub type PlaceCount = places.PlaceCount
 
 // How long a block is expected to live: :short, :medium or :long. Blocks with different lifetimes
 // never share a page. A wrong guess costs memory, and never safety.
@@ -64,6 +69,16 @@ AccessError is Shown {
   }
 }
 
+pub type PlaceError = no_such_place(Int)
+
+PlaceError is Shown {
+  fn text(self) -> Text {
+    match self {
+      :no_such_place(place) => "the heap has no place {place}"
+    }
+  }
+}
+
 // Writes the address as in "0x1f30". The last three digits are its place in its page.
 pub fn Address.hex(self) -> Text { "0x{u64.wrap(Int(self)).hex(1)}" }
 
@@ -75,12 +90,16 @@ pub unique type OnceHeap {
   // The frame behind each group's open page, to save a lookup. It's stale if the group has none.
   open_frames: [u32; group_count],
   pub readonly page_count: PageCount,
+  pub readonly place_count: PlaceCount,
+  // The current place, where blocks are now being made and freed.
+  pub readonly place: Place,
   pub readonly live_blocks: Int,
   pub readonly live_bytes: Int,
 }
   claim are_in_step(@table, @region, @page_count)
   claim are_placed(@space, @region, @open_frames)
   claim are_whole(@space, @region)
+  claim @place < @place_count and @region.has_places == (@place_count > 1)
 
   // No write reaches an address that's still to be issued, so a new block starts as zeros.
   claim are_blank(@space, @region)
@@ -132,7 +151,7 @@ pub proof fn dead_page_is_recycled(heap: OnceHeap, page: Int) {
 }
 
 // Makes a heap with page_count * page_size bytes for blocks. It takes all of its memory now.
-pub fn OnceHeap.new(page_count: PageCount) -> OnceHeap {
+pub fn OnceHeap.new(page_count: PageCount, place_count: PlaceCount = 1) -> OnceHeap {
   claim result.page_count == page_count and result.space.next_page == 1
   claim every address: Int {
     result.block_at(address) is none and not result.is_spent(address)
@@ -143,12 +162,20 @@ pub fn OnceHeap.new(page_count: PageCount) -> OnceHeap {
   OnceHeap {
     space: AddressSpace.new(),
     table: PageTable.new(page_count),
-    region: Region.new(page_count),
+    region: Region.new(page_count, place_count > 1),
     open_frames: [0; group_count],
     page_count,
+    place_count,
+    place: 0,
     live_blocks: 0,
     live_bytes: 0,
   }
+}
+
+// Sets the current place, which has to be from 0 to place_count - 1.
+pub fn OnceHeap.set_place(edit self, place: Int) fails PlaceError {
+  if not 0 <= place < @place_count { fail :no_such_place(place) }
+  @place = place
 }
 
 // Makes a block of `size` zero bytes, at an address that this heap has never issued before.
@@ -420,7 +447,7 @@ inline fn OnceHeap.allocate_small(edit self, size: SmallSize, lifetime: Lifetime
   if @space.open_page(group) is none { @open_page(group) }
   spec opened = self
   start = @space.take_slot(group)
-  @region.add_block(@open_frames[group], start, size)
+  @region.add_block(@open_frames[group], start, size, @place)
 
   // The other groups are on other pages, so the new block changes nothing for them.
   prove every other in 0..group_count {
@@ -447,7 +474,7 @@ fn OnceHeap.allocate_large(edit self, size: Int) -> Int {
   spec before = self
   first = @space.take_pages(pages)
   start = first * page_size
-  spec extent = Extent { start, size, end: start + pages * page_size }
+  spec extent = Extent { start, size, end: start + pages * page_size, made_at: @place }
   for page in first..first + pages {
     invariant are_in_step(@table, @region, @page_count)
     invariant @region.free_count == before.region.free_count - (page - first)
@@ -466,7 +493,7 @@ fn OnceHeap.allocate_large(edit self, size: Int) -> Int {
 
     invariant every address: Int { @region.byte_at(address) == before.region.byte_at(address) }
 
-    @table.map(page, @region.take_for_large_block(start, size, proof_only(page)))
+    @table.map(page, @region.take_for_large_block(start, size, @place, proof_only(page)))
   }
 
   // Each earlier block ends on an earlier page, so the new one has overwritten no part of it.

@@ -139,6 +139,7 @@ pub spec fn OnceHeap.gained(self, before: OnceHeap, start: Int, size: Int) -> Bo
   @block_at(start) is some(block)
     and block.start == start
     and block.size == size
+    and block.made_at == before.place
     and block.end >= start + max(size, 1)
     and every address: Int {
       if block.has(address) {

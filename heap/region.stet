@@ -6,6 +6,7 @@ import ./groups {
   Group, alignment, group_count, is_slot, max_padding, max_small_size, page_size, slot_size_of,
 }
 import ./page_table { FrameCount }
+import ./places { Place }
 
 part proofs/region
 
@@ -26,7 +27,7 @@ data Layout { start: Int, slot_size: Size, reciprocal: u32, live_count: u16, gro
 pub data Block { start: Int, size: Int, frame: u32, slot: Int }
 
 // A live block, as proofs see it. Its addresses are start..end, which takes in any padding.
-pub spec data Extent { start: Int, size: Int, end: Int }
+pub spec data Extent { start: Int, size: Int, end: Int, made_at: Int }
 
 pub spec fn Extent.has(self, address: Int) -> Bool { @start <= address < @end }
 
@@ -35,6 +36,9 @@ pub type Region {
   layouts: List<Layout>,
   // A slot's mark is 0 if it has no live block, and otherwise one more than the block's padding.
   marks: List<[u8; max_slots]>,
+  // Where each slot's live block was made. It's left empty if that can only be place 0.
+  places: List<[u16; max_slots]>,
+  pub readonly has_places: Bool,
   // The first free_count of these are a stack of the frames that aren't in use.
   free_frames: List<u32>,
   pub readonly free_count: Size,
@@ -43,6 +47,7 @@ pub type Region {
   roles: ProofOnly<List<Role>>,
 }
   claim @pages.size == @layouts.size == @marks.size == @free_frames.size == @roles.size
+  claim @places.size == if @has_places { @layouts.size } else { 0 }
   claim @mapped.size() + @free_count == @layouts.size <= 0xffff_ffff
   claim are_assigned(@roles, @mapped, @free_frames, @free_count)
   claim are_laid_out(@roles, @layouts, @marks)
@@ -56,7 +61,8 @@ pub spec fn Region.capacity(self) -> Int { @layouts.size }
 pub spec fn Region.extent_at(self, address: Int) -> Extent? {
   if address < 0 { return none }
   frame = try @mapped.get(address / page_size)
-  extent_in(@layouts[frame], @marks[frame], address % page_size)
+  places = if @has_places { @places[frame][..] } else { [] }
+  extent_in(@layouts[frame], @marks[frame], places, address % page_size)
 }
 
 // The real byte behind the address, or 0 if there's none.
@@ -90,14 +96,17 @@ pub spec fn Region.only_changed(self, before: Region, page: Int) -> Bool {
     }
 }
 
-pub fn Region.new(frame_count: FrameCount) -> Region {
+pub fn Region.new(frame_count: FrameCount, has_places: Bool) -> Region {
   claim result.mapped.is_empty() and result.capacity() == frame_count
+  claim result.has_places == has_places
 
   unused = Layout { start: 0, slot_size: 0, reciprocal: 0, live_count: 0, group: 0 }
   Region {
     pages: List.filled(frame_count, [u8(0); page_size]),
     layouts: List.filled(frame_count, unused),
     marks: List.filled(frame_count, [u8(0); max_slots]),
+    places: List.filled(if has_places { frame_count } else { 0 }, [u16(0); max_slots]),
+    has_places,
     free_frames: List.filled_by(frame_count, index => u32(frame_count - 1 - index)),
     free_count: frame_count,
     mapped: proof_only(SpecMap<Int, u32>()),
@@ -121,17 +130,24 @@ pub fn Region.take_for_group(edit self, group: Group, start: Int) -> u32 {
 }
 
 // Takes a free frame for one of the pages of a large block, which is live from now on.
-pub fn Region.take_for_large_block(edit self, start: Int, size: Size, page: ProofOnly<Int>) -> u32 {
-  spec extent = Extent { start, size, end: start + size.ceil_div(page_size) * page_size }
+pub fn Region.take_for_large_block(
+  edit self,
+  start: Int,
+  size: Size,
+  made_at: Place,
+  page: ProofOnly<Int>,
+) -> u32 {
+  spec extent = Extent { start, size, end: start + size.ceil_div(page_size) * page_size, made_at }
 
   proved require @can_take(page) and is_large_block_on(page, start, size)
+  proved require @has_places or made_at == 0
   claim @took(old self, page, result)
   claim @group_on(page) is none and @is_held(page)
   claim every address in page * page_size..(page + 1) * page_size { @extent_at(address) == extent }
 
   layout = Layout { start, slot_size: size, reciprocal: 0, live_count: 0, group: 0 }
   frame = @take_frame(layout, page)
-  @mark(frame, start, size)
+  @mark(frame, start, size, made_at)
   frame
 }
 
@@ -189,20 +205,21 @@ pub fn Region.is_empty(self, frame: u32) -> Bool { @layouts[frame].live_count ==
 pub fn Region.group_in(self, frame: u32) -> Group { @layouts[frame].group }
 
 // Makes a small block live, in an empty slot of its group's page.
-pub fn Region.add_block(edit self, frame: u32, address: Int, size: Size) {
+pub fn Region.add_block(edit self, frame: u32, address: Int, size: Size, made_at: Place) {
   spec page = address / page_size
   spec slot_size = slot_size_of((old self).group_on(page) else 0)
-  spec extent = Extent { start: address, size, end: address + slot_size }
+  spec extent = Extent { start: address, size, end: address + slot_size, made_at }
 
   proved require @mapped.get(page) == frame and @group_on(page) is not none
   proved require is_slot(address, slot_size) and size <= slot_size <= size + max_padding
   proved require @extent_at(address) is none
+  proved require @has_places or made_at == 0
   claim @only_marked(old self, page) and @is_held(page)
   claim every other: Int {
     @extent_at(other) == if extent.has(other) { extent } else { (old self).extent_at(other) }
   }
 
-  @mark(frame, address, size)
+  @mark(frame, address, size, made_at)
 }
 
 // Whether nothing has changed but which blocks are live on that page.
@@ -213,7 +230,7 @@ pub spec fn Region.only_marked(self, before: Region, page: Int) -> Bool {
     and every address: Int { @byte_at(address) == before.byte_at(address) }
 }
 
-inline fn Region.mark(edit self, frame: u32, address: Int, size: Size) {
+inline fn Region.mark(edit self, frame: u32, address: Int, size: Size, made_at: Place) {
   proved require frame < @layouts.size and @roles[frame] is :behind(_)
   proved require @layouts[frame].can_hold(
     @layouts[frame].slot_of(address),
@@ -223,13 +240,14 @@ inline fn Region.mark(edit self, frame: u32, address: Int, size: Size) {
 
   edit layout = @layouts[frame]
   @marks[frame][layout.slot_of(address)] = u8(layout.slot_size - size + 1)
+  if @has_places { @places[frame][layout.slot_of(address)] = u16(made_at) }
   layout.live_count += 1
 }
 
 // Removes the block that has the address, from that address's page.
 pub fn Region.remove_block(edit self, frame: u32, slot: Int, address: ProofOnly<Int>) {
   spec page = address / page_size
-  spec removed = (old self).extent_at(address) else Extent { start: 0, size: 0, end: 0 }
+  spec removed = (old self).extent_at(address) else Extent { start: 0, size: 0, end: 0, made_at: 0 }
 
   proved require @is_record_of(address, frame, slot) and @extent_at(address) is not none
   claim @only_marked(old self, page)
@@ -266,6 +284,11 @@ pub inline fn Region.block_at(self, frame: u32, address: Int) -> Block? {
   if mark == 0 { return none }
   start = layout.start + slot * layout.slot_size
   Block { start, size: layout.slot_size - (mark - 1), frame, slot }
+}
+
+// Where a live block was made.
+pub fn Region.place_of(self, block: Block) -> Place {
+  if @has_places { @places[block.frame][block.slot] } else { 0 }
 }
 
 fn Layout.slot_of(self, address: Int) -> Int {

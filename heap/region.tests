@@ -2,7 +2,7 @@ import ./groups { group_count, group_of }
 
 test "every offset in a page is given the slot that dividing would give it" {
   for group in 0..group_count {
-    var region = Region.new(1)
+    var region = Region.new(1, false)
     layout = region.layouts[region.take_for_group(group, 0x5000)]
     for offset in 0..page_size {
       expect layout.slot_of(0x5000 + offset) == offset / slot_size_of(group)
@@ -11,20 +11,20 @@ test "every offset in a page is given the slot that dividing would give it" {
 }
 
 test "a block is found from anywhere in its slot, until it's removed" {
-  var region = Region.new(2)
+  var region = Region.new(2, true)
   frame = region.take_for_group(group_of(40, :short), 0x5000)
-  region.add_block(frame, 0x5030, 40)
+  region.add_block(frame, 0x5030, 40, 7)
   block = Block { start: 0x5030, size: 40, frame, slot: 1 }
   expect region.block_at(frame, 0x5030) == block and region.block_at(frame, 0x505f) == block
   expect region.block_at(frame, 0x502f) is none and region.block_at(frame, 0x5060) is none
-  expect not region.is_empty(frame)
+  expect not region.is_empty(frame) and region.place_of(block) == 7
 
   region.remove_block(frame, block.slot, proof_only(block.start))
   expect region.block_at(frame, 0x5030) is none and region.is_empty(frame)
 }
 
 test "a recycled frame comes back zeroed" {
-  var region = Region.new(1)
+  var region = Region.new(1, false)
   frame = region.take_for_group(0, 0x1000)
   region.page(frame).fill(7)
   expect region.free_count == 0

@@ -77,7 +77,7 @@ spec fn Layout.slot_at(self, offset: Int) -> Int {
   if @reciprocal == 0 or @slot_size == 0 { 0 } else { offset / @slot_size }
 }
 
-spec fn extent_in(layout: Layout, marks: [u8], offset: Int) -> Extent? {
+spec fn extent_in(layout: Layout, marks: [u8], places: [u16], offset: Int) -> Extent? {
   slot = layout.slot_at(offset)
   mark = marks.get(slot) else 0
   if mark == 0 { return none }
@@ -88,7 +88,8 @@ spec fn extent_in(layout: Layout, marks: [u8], offset: Int) -> Extent? {
     layout.slot_size
   }
 
-  Extent { start, size: layout.slot_size - (mark - 1), end: start + room }
+  made_at = places.get(slot) else 0
+  Extent { start, size: layout.slot_size - (mark - 1), end: start + room, made_at }
 }
 
 // A frame's count of live blocks is never above 0 with no block to show for it.
