@@ -2,10 +2,12 @@
 part of onceheap
 
 pub data LiveBlock { start: Address, size: Int, made_at: Int }
+pub data FreedBlock { start: Address, size: Int, made_at: Int, freed_at: Int }
 
 // What the heap knows about an address. A block answers for its padding too.
 pub type Description =
   | live(LiveBlock)
+  | freed(FreedBlock)
   // The address is dead, and either its block has been forgotten or it never had one.
   | no_record(Address)
   // An access through the address would fail as :unissued.
@@ -18,10 +20,18 @@ LiveBlock is Shown {
   }
 }
 
+FreedBlock is Shown {
+  fn text(self) -> Text {
+    "the block of {@size.with_noun("byte", "bytes")} at {@start.hex()} was made at place "
+      + "{@made_at}, and freed at place {@freed_at}"
+  }
+}
+
 Description is Shown {
   fn text(self) -> Text {
     match self {
       :live(block) => "{block}"
+      :freed(block) => "{block}"
       :no_record(address) => {
         "address {address.hex()} is dead: either its block was freed and has been forgotten, "
           + "or it never had one"
@@ -35,7 +45,9 @@ Description is Shown {
 pub fn OnceHeap.describe(self, address: Address) -> Description {
   if @find_block(Int(address)) is some(block) { return :live(@shown(block)) }
   if @space.is_unissued(Int(address)) { return :never_given(address) }
-  :no_record(address)
+  Record { start, size, made_at, freed_at, .. } =
+    @records.find(Int(address)) else return :no_record(address)
+  :freed(FreedBlock { start: Address(start), size, made_at, freed_at })
 }
 
 fn OnceHeap.shown(self, block: Block) -> LiveBlock {

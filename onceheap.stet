@@ -10,6 +10,7 @@ import ./heap/addresses { AddressSpace, Page }
 import ./heap/groups { Group, SmallSize, alignment, group_count, group_of, max_small_size }
 import ./heap/page_table { PageTable }
 import ./heap/places
+import ./heap/records { Record, Records, max_records }
 import ./heap/region { Block, Region }
 
 part explain, terms, proofs/onceheap
@@ -22,6 +23,9 @@ pub type PageCount = page_table.FrameCount
 // A number that the runtime picks, such as a line of the program that it's running.
 pub type Place = places.Place
 pub type PlaceCount = places.PlaceCount
+
+// How many freed blocks a heap remembers for each place.
+pub type Depth = records.Depth
 
 // How long a block is expected to live: :short, :medium or :long. Blocks with different lifetimes
 // never share a page. A wrong guess costs memory, and never safety.
@@ -87,6 +91,7 @@ pub unique type OnceHeap {
   space: AddressSpace,
   table: PageTable,
   region: Region,
+  records: Records,
   // The frame behind each group's open page, to save a lookup. It's stale if the group has none.
   open_frames: [u32; group_count],
   pub readonly page_count: PageCount,
@@ -150,8 +155,14 @@ pub proof fn dead_page_is_recycled(heap: OnceHeap, page: Int) {
   if heap.region.is_held(page) { region.held_page_has_block(heap.region, page) }
 }
 
-// Makes a heap with page_count * page_size bytes for blocks. It takes all of its memory now.
-pub fn OnceHeap.new(page_count: PageCount, place_count: PlaceCount = 1) -> OnceHeap {
+// Makes a heap with page_count * page_size bytes for blocks, which remembers the last `depth`
+// blocks that were freed at each of its places. It takes all of its memory now.
+pub fn OnceHeap.new(
+  page_count: PageCount,
+  place_count: PlaceCount = 1,
+  depth: Depth = 0,
+) -> OnceHeap {
+  require depth <= max_records / place_count
   claim result.page_count == page_count and result.space.next_page == 1
   claim every address: Int {
     result.block_at(address) is none and not result.is_spent(address)
@@ -163,6 +174,7 @@ pub fn OnceHeap.new(page_count: PageCount, place_count: PlaceCount = 1) -> OnceH
     space: AddressSpace.new(),
     table: PageTable.new(page_count),
     region: Region.new(page_count, place_count > 1),
+    records: Records.new(place_count, depth),
     open_frames: [0; group_count],
     page_count,
     place_count,
@@ -259,6 +271,7 @@ pub fn OnceHeap.free(edit self, address: Address) fails AccessError {
   block = @live_block(address)
   if block.start != Int(address) { fail :not_block_start(address) }
 
+  if @records.depth > 0 { @remember(block) }
   if block.size <= max_small_size { @free_small(block) } else { @free_large(block) }
   @add_to_totals(-1, -block.size)
 }
@@ -605,6 +618,17 @@ fn OnceHeap.recycle_if_idle(edit self, group: Group) {
   page = @idle_page(group) else return
   @space.close(group)
   recycle(edit @table, edit @region, page)
+}
+
+// Records a block that's about to be freed, while the region still knows of it.
+fn OnceHeap.remember(edit self, block: Block) {
+  @records.add(Record {
+    start: block.start,
+    size: block.size,
+    end: @region.end_of(block),
+    made_at: u16(@region.place_of(block)),
+    freed_at: u16(@place),
+  })
 }
 
 inline fn OnceHeap.free_small(edit self, block: Block) {

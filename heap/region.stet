@@ -291,6 +291,13 @@ pub fn Region.place_of(self, block: Block) -> Place {
   if @has_places { @places[block.frame][block.slot] } else { 0 }
 }
 
+// The address just past a live block's padding.
+pub fn Region.end_of(self, block: Block) -> Int {
+  layout = @layouts[block.frame]
+  block.start
+    + if layout.reciprocal == 0 { block.size.round_up(page_size) } else { layout.slot_size }
+}
+
 fn Layout.slot_of(self, address: Int) -> Int {
   claim if @is_cut() and address >= 0 { result == @slot_at(address % page_size) }
 

@@ -1,16 +1,25 @@
 // Places, descriptions, the list and the report, as a user of the package sees them.
-import onceheap { Address, Lifetime, LiveBlock, OnceHeap, page_size }
+import onceheap { Address, FreedBlock, Lifetime, LiveBlock, OnceHeap, page_size }
 
 fn OnceHeap.allocate_at(edit self, place: Int, size: Int, lifetime: Lifetime = :short) -> Address {
   @set_place(place)
   @allocate(size, lifetime)
 }
 
+fn OnceHeap.free_at(edit self, place: Int, address: Address) {
+  @set_place(place)
+  @free(address)
+}
+
 fn live(start: Address, size: Int, made_at: Int) -> LiveBlock { LiveBlock { start, size, made_at } }
+
+fn freed(start: Address, size: Int, made_at: Int, freed_at: Int) -> FreedBlock {
+  FreedBlock { start, size, made_at, freed_at }
+}
 
 test "the place starts at 0, and can be set to any that the heap has" {
   count = each(1, 10, 65_536)
-  var heap = OnceHeap.new(1, count)
+  var heap = OnceHeap.new(1, count, 1)
   expect heap.place == 0 and heap.place_count == count
   block = heap.allocate_at(count - 1, 8)
   expect heap.describe(block) == :live(live(block, 8, count - 1))
@@ -18,18 +27,26 @@ test "the place starts at 0, and can be set to any that the heap has" {
   bad = each(-1, count, count + 65_536, Int.min_value(), Int.max_value())
   expect heap.set_place(bad) fails :no_such_place(bad)
   expect heap.place == count - 1
+
+  heap.free(block)
+  expect heap.describe(block) == :freed(freed(block, 8, count - 1, count - 1))
 }
 
-test "a live block answers for all of its addresses, padding included" {
-  var heap = OnceHeap.new(6, 10)
+test "a block answers for all of its addresses, padding included, before and after it's freed" {
+  var heap = OnceHeap.new(6, 10, 1)
   (size, room) = each((0, 16), (10, 16), (1025, 1184), (2049, 4096), (5000, 8192))
   first = heap.allocate_at(3, size)
   second = heap.allocate_at(4, size)
   heap.set_place(5)
-  expect heap.describe(first + Address(each(0, size, room - 1))) == :live(live(first, size, 3))
+  inside = first + Address(each(0, size, room - 1))
+  expect heap.describe(inside) == :live(live(first, size, 3))
   expect heap.describe(first + Address(room)) == :live(live(second, size, 4))
   beyond = second + Address(room)
   expect heap.describe(beyond) == :never_given(beyond)
+
+  heap.free(first)
+  expect heap.describe(inside) == :freed(freed(first, size, 3, 5))
+  expect heap.describe(first + Address(room)) == :live(live(second, size, 4))
 }
 
 test "a block doesn't inherit the place of the one that had its bytes" {
@@ -40,8 +57,74 @@ test "a block doesn't inherit the place of the one that had its bytes" {
   expect heap.describe(block + Address(size - 1)) == :live(live(block, size, 0))
 }
 
+test "a record outlasts a busy loop at another place, and a second free" {
+  var heap = OnceHeap.new(16, 10, 2)
+  expect heap.allocate_at(3, 8) == 0x1000
+  for address in [Address(0x1000), 0x100f] {
+    expect heap.describe(address) == :live(live(0x1000, 8, 3))
+  }
+
+  heap.free_at(7, 0x1000)
+  first = freed(0x1000, 8, 3, 7)
+  expect heap.describe(0x1000) == :freed(first) and heap.describe(0x100f) == :freed(first)
+  for address in [Address(0x1010), 0, -1] { expect heap.describe(address) == :never_given(address) }
+  expect heap.load_byte(0x1000, 0) fails :dead(0x1000)
+
+  heap.set_place(9)
+  for _ in 0..100_000 { heap.free(heap.allocate(8, :short)) }
+  last_two = [Address(0x187a00), 0x1879f0]
+  expect heap.describe(0x1000) == :freed(first)
+  expect last_two.all(start => heap.describe(start) == :freed(freed(start, 8, 9, 9)))
+  expect heap.describe(0x1879e0) == :no_record(0x1879e0)
+  for start in [Address(0x187a00), 0x1879f0, 0x1879e0] {
+    expect heap.load_byte(start, 0) fails :dead(start)
+  }
+
+  expect heap.pages_in_use() == 1
+
+  for place in [10, -1] { expect heap.set_place(place) fails :no_such_place(place) }
+  expect heap.place == 9
+  for _ in 0..2 { expect heap.free(0x1000) fails :dead(0x1000) }
+  expect heap.describe(0x1000) == :freed(first)
+  expect last_two.all(start => heap.describe(start) == :freed(freed(start, 8, 9, 9)))
+}
+
+test "a large block's record holds no page, and lasts until the next free at its place" {
+  var heap = OnceHeap.new(3, 10, 1)
+  expect heap.allocate_at(1, 5000) == 0x1000
+  heap.free_at(2, 0x1000)
+  expect heap.pages_in_use() == 0
+  expect heap.allocate_at(4, 12_288) == 0x3000
+  expect heap.describe(0x2fff) == :freed(freed(0x1000, 5000, 1, 2))
+  expect heap.describe(0x5fff) == :live(live(0x3000, 12_288, 4))
+
+  heap.free_at(2, 0x3000)
+  expect heap.describe(0x2fff) == :no_record(0x2fff)
+  expect heap.describe(0x5fff) == :freed(freed(0x3000, 12_288, 4, 2))
+}
+
+test "a recycled page's blocks have their records, and its unused end has none" {
+  var heap = OnceHeap.new(1, 2, 100)
+  blocks = List.filled_by(85, _ => heap.allocate_at(0, 40))
+  for block in blocks { heap.free_at(1, block) }
+  expect heap.pages_in_use() == 0
+  expect blocks.all(block => heap.describe(block) == :freed(freed(block, 40, 0, 1)))
+  expect heap.describe(0x1fef) == :freed(freed(0x1fc0, 40, 0, 1))
+  expect heap.describe(0x1ff0) == :no_record(0x1ff0)
+}
+
+test "a free that's refused drops no record" {
+  var heap = OnceHeap.new(1, 1, 1)
+  stale = heap.allocate(32, :short)
+  kept = heap.allocate(32, :short)
+  heap.free(stale)
+  expect heap.free(each(stale, kept + 16, kept + 32, 0)) fails _
+  expect heap.describe(stale) == :freed(freed(stale, 32, 0, 0))
+  expect heap.describe(kept) == :live(live(kept, 32, 0))
+}
+
 test "any number can be described" {
-  var heap = OnceHeap.new(1, 10)
+  var heap = OnceHeap.new(1, 10, each(0, 2))
   _ = heap.allocate(16, :short)
   address = Address(each(0, -1, 0xfff, 0x1010, 0x2000, Int.min_value(), Int.max_value()))
   expect heap.describe(address) == :never_given(address)
@@ -57,12 +140,16 @@ test "a heap that's made from just a page count has one place, and keeps no reco
 }
 
 test "each answer can be printed as a sentence" {
-  var heap = OnceHeap.new(1, 10)
+  var heap = OnceHeap.new(1, 10, 1)
   block = heap.allocate_at(3, 1)
   expect "{heap.describe(block + 4)}"
     == "the block of 1 byte at 0x1000 was made at place 3, and is still live"
 
-  heap.free(block)
+  heap.free_at(7, block)
+  expect "{heap.describe(block + 4)}"
+    == "the block of 1 byte at 0x1000 was made at place 3, and freed at place 7"
+
+  heap.free(heap.allocate(1, :short))
   expect "{heap.describe(block + 4)}"
     == "address 0x1004 is dead: either its block was freed and has been forgotten, "
       + "or it never had one"
