@@ -50,6 +50,13 @@ pub fn OnceHeap.describe(self, address: Address) -> Description {
   :freed(FreedBlock { start: Address(start), size, made_at, freed_at })
 }
 
+// Returns every live block, lowest address first.
+pub fn OnceHeap.list(self) -> List<LiveBlock> {
+  var blocks = List<LiveBlock>()
+  @region.each_block(block => blocks.push(@shown(block)))
+  blocks
+}
+
 fn OnceHeap.shown(self, block: Block) -> LiveBlock {
   LiveBlock { start: Address(block.start), size: block.size, made_at: @region.place_of(block) }
 }

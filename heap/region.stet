@@ -278,8 +278,25 @@ pub inline fn Region.block_at(self, frame: u32, address: Int) -> Block? {
       and @is_record_of(address, block.frame, block.slot)
   }
 
+  @block_in(frame, @layouts[frame].slot_of(address))
+}
+
+// Visits each live block once, lowest address first. It goes by the frames and not the pages, since
+// there are more and more pages as the heap ages.
+pub fn Region.each_block(self, visit: fn(Block)) {
+  var frames = List.filled_by(@layouts.size, frame => u32(frame))
+  frames.retain(frame => not @is_empty(frame))
+  frames.sort_by_int(frame => @layouts[frame].start)
+  frames.dedup_by(frame => @layouts[frame].start)  // A large block is in each of its frames.
+  for frame in frames {
+    for slot in 0..max_slots {
+      if @block_in(frame, slot) is some(block) { visit(block) }
+    }
+  }
+}
+
+inline fn Region.block_in(self, frame: u32, slot: Int) -> Block? {
   layout = @layouts[frame]
-  slot = layout.slot_of(address)
   mark = @marks[frame][slot]
   if mark == 0 { return none }
   start = layout.start + slot * layout.slot_size

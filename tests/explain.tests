@@ -80,7 +80,7 @@ test "a record outlasts a busy loop at another place, and a second free" {
     expect heap.load_byte(start, 0) fails :dead(start)
   }
 
-  expect heap.pages_in_use() == 1
+  expect heap.pages_in_use() == 1 and heap.list().is_empty()
 
   for place in [10, -1] { expect heap.set_place(place) fails :no_such_place(place) }
   expect heap.place == 9
@@ -137,6 +137,40 @@ test "a heap that's made from just a page count has one place, and keeps no reco
   expect heap.describe(0x1000) == :live(live(0x1000, 8, 0))
   heap.free(0x1000)
   expect heap.describe(0x1000) == :no_record(0x1000)
+}
+
+test "the list is in order of address, and has a large block once, however the frames lie" {
+  var heap = OnceHeap.new(6, 10)
+  pages = List.filled_by(6, place => heap.allocate_at(place, page_size))
+  for index in [0, 5, 2, 4] { heap.free(pages[index]) }
+  large = heap.allocate_at(8, 10_000)
+  small = List.filled_by(256, index => heap.allocate_at(index % 10, index % 17))
+  heap.free(small[1])
+
+  var expected: List<LiveBlock> = [
+    live(pages[1], page_size, 1),
+    live(pages[3], page_size, 3),
+    live(large, 10_000, 8),
+  ]
+  for index, start in small {
+    if index != 1 { expected.push(live(start, index % 17, index % 10)) }
+  }
+
+  expect heap.list() == expected
+}
+
+test "a full heap shows what's holding it" {
+  var heap = OnceHeap.new(4, 10, 0)
+  _ = heap.allocate_at(1, 16)
+  _ = heap.allocate_at(5, 100, :long)
+  _ = heap.allocate_at(5, 0)
+  _ = heap.allocate_at(2, 5000)
+  expect heap.allocate(32, :short) fails :out_of_memory
+  expect heap.list()
+    == [live(0x1000, 16, 1), live(0x1010, 0, 5), live(0x2000, 100, 5), live(0x3000, 5000, 2)]
+
+  heap.free(0x1010)
+  expect heap.describe(0x1010) == :no_record(0x1010)
 }
 
 test "each answer can be printed as a sentence" {
