@@ -13,6 +13,9 @@ pub type Description =
   // An access through the address would fail as :unissued.
   | never_given(Address)
 
+// The live blocks that were made at one place, and how many pages hold any of them.
+pub data ReportRow { place: Int, blocks: Int, bytes: Int, pages: Int }
+
 LiveBlock is Shown {
   fn text(self) -> Text {
     "the block of {@size.with_noun("byte", "bytes")} at {@start.hex()} was made at place "
@@ -55,6 +58,33 @@ pub fn OnceHeap.list(self) -> List<LiveBlock> {
   var blocks = List<LiveBlock>()
   @region.each_block(block => blocks.push(@shown(block)))
   blocks
+}
+
+// Returns a row for each place that made a live block. The row with the most pages comes first, and
+// the lower place wins a tie. A shared page counts for each of its places.
+pub fn OnceHeap.report(self) -> List<ReportRow> {
+  var tallies = Map<Int, Tally>()
+  @region.each_block(block => {
+    tallies.get_or_insert(@region.place_of(block), Tally {}).add(block)
+  })
+
+  var rows = tallies.map((place, tally) => {
+    ReportRow { place, blocks: tally.blocks, bytes: tally.bytes, pages: tally.pages }
+  })
+
+  rows.sort_by(row => (-row.pages, row.place))
+  rows
+}
+
+type Tally { blocks: Int = 0, bytes: Int = 0, pages: Int = 0, last_page: Int = 0 }
+
+// Blocks have to be added in order of address, so that those which share a page come together.
+fn Tally.add(edit self, block: Block) {
+  @blocks += 1
+  @bytes += block.size
+  page = block.start / page_size
+  if page != @last_page { @pages += max(block.size.ceil_div(page_size), 1) }
+  @last_page = page
 }
 
 fn OnceHeap.shown(self, block: Block) -> LiveBlock {

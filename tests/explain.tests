@@ -1,5 +1,5 @@
 // Places, descriptions, the list and the report, as a user of the package sees them.
-import onceheap { Address, FreedBlock, Lifetime, LiveBlock, OnceHeap, page_size }
+import onceheap { Address, FreedBlock, Lifetime, LiveBlock, OnceHeap, ReportRow, page_size }
 
 fn OnceHeap.allocate_at(edit self, place: Int, size: Int, lifetime: Lifetime = :short) -> Address {
   @set_place(place)
@@ -15,6 +15,10 @@ fn live(start: Address, size: Int, made_at: Int) -> LiveBlock { LiveBlock { star
 
 fn freed(start: Address, size: Int, made_at: Int, freed_at: Int) -> FreedBlock {
   FreedBlock { start, size, made_at, freed_at }
+}
+
+fn row(place: Int, blocks: Int, bytes: Int, pages: Int) -> ReportRow {
+  ReportRow { place, blocks, bytes, pages }
 }
 
 test "the place starts at 0, and can be set to any that the heap has" {
@@ -80,7 +84,7 @@ test "a record outlasts a busy loop at another place, and a second free" {
     expect heap.load_byte(start, 0) fails :dead(start)
   }
 
-  expect heap.pages_in_use() == 1 and heap.list().is_empty()
+  expect heap.pages_in_use() == 1 and heap.list().is_empty() and heap.report().is_empty()
 
   for place in [10, -1] { expect heap.set_place(place) fails :no_such_place(place) }
   expect heap.place == 9
@@ -135,6 +139,7 @@ test "a heap that's made from just a page count has one place, and keeps no reco
   expect heap.set_place(1) fails :no_such_place(1)
   expect heap.allocate(8, :short) == 0x1000
   expect heap.describe(0x1000) == :live(live(0x1000, 8, 0))
+  expect heap.report() == [row(0, 1, 8, 1)]
   heap.free(0x1000)
   expect heap.describe(0x1000) == :no_record(0x1000)
 }
@@ -168,9 +173,22 @@ test "a full heap shows what's holding it" {
   expect heap.allocate(32, :short) fails :out_of_memory
   expect heap.list()
     == [live(0x1000, 16, 1), live(0x1010, 0, 5), live(0x2000, 100, 5), live(0x3000, 5000, 2)]
+  expect heap.report() == [row(2, 1, 5000, 2), row(5, 2, 100, 2), row(1, 1, 16, 1)]
 
   heap.free(0x1010)
   expect heap.describe(0x1010) == :no_record(0x1010)
+  expect heap.report() == [row(2, 1, 5000, 2), row(1, 1, 16, 1), row(5, 1, 100, 1)]
+}
+
+test "a page counts once for each place that has blocks on it, however they're mixed" {
+  var heap = OnceHeap.new(5, 65_536)
+  for index in 0..258 {
+    _ = heap.allocate_at(if index % 2 == 0 { 65_535 } else { 0 }, 1)
+  }
+
+  for _ in 0..2 { _ = heap.allocate_at(65_535, page_size) }
+  heap.free(heap.allocate_at(4, 100))
+  expect heap.report() == [row(65_535, 131, 129 + 2 * page_size, 4), row(0, 129, 129, 2)]
 }
 
 test "each answer can be printed as a sentence" {
