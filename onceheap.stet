@@ -6,6 +6,7 @@
 
 pub module
 
+import hint
 import ./heap/addresses { AddressSpace, Page }
 import ./heap/groups { Group, SmallSize, alignment, group_count, group_of, max_small_size }
 import ./heap/page_table { PageTable }
@@ -271,8 +272,7 @@ pub fn OnceHeap.free(edit self, address: Address) fails AccessError {
   block = @live_block(address)
   if block.start != Int(address) { fail :not_block_start(address) }
 
-  if @records.depth > 0 { @remember(block) }
-  if block.size <= max_small_size { @free_small(block) } else { @free_large(block) }
+  if @records.depth == 0 { @release(block) } else { @release_and_record(block) }
   @add_to_totals(-1, -block.size)
 }
 
@@ -620,15 +620,23 @@ fn OnceHeap.recycle_if_idle(edit self, group: Group) {
   recycle(edit @table, edit @region, page)
 }
 
-// Records a block that's about to be freed, while the region still knows of it.
-fn OnceHeap.remember(edit self, block: Block) {
-  @records.add(Record {
+// This is kept out of line, so that it doesn't slow down `free` for a heap that has no records.
+fn OnceHeap.release_and_record(edit self, block: Block) {
+  hint.no_inline()
+  record = Record {
     start: block.start,
     size: block.size,
     end: @region.end_of(block),
     made_at: u16(@region.place_of(block)),
     freed_at: u16(@place),
-  })
+  }
+
+  @release(block)
+  @records.add(record)
+}
+
+inline fn OnceHeap.release(edit self, block: Block) {
+  if block.size <= max_small_size { @free_small(block) } else { @free_large(block) }
 }
 
 inline fn OnceHeap.free_small(edit self, block: Block) {

@@ -240,8 +240,8 @@ inline fn Region.mark(edit self, frame: u32, address: Int, size: Size, made_at: 
 
   edit layout = @layouts[frame]
   @marks[frame][layout.slot_of(address)] = u8(layout.slot_size - size + 1)
-  if @has_places { @places[frame][layout.slot_of(address)] = u16(made_at) }
   layout.live_count += 1
+  if @has_places { @places[frame][layout.slot_of(address)] = u16(made_at) }
 }
 
 // Removes the block that has the address, from that address's page.
