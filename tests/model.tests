@@ -1,6 +1,9 @@
 // Runs the heap beside a plain version that remembers every block there has ever been. It sees only
 // what a user of the package would.
-import onceheap { AccessError, Address, Lifetime, OnceHeap, Overrun, page_size }
+import onceheap {
+  AccessError, Address, Description, FreedBlock, Lifetime, LiveBlock, OnceHeap, Overrun, ReportRow,
+  page_size,
+}
 import random
 
 data ModelBlock { start: Int, lifetime: Lifetime, bytes: List<u8>, is_live: Bool = true }
@@ -24,7 +27,37 @@ fn ModelBlock.refusal(self, address: Address, offset: Int, count: Int) -> Access
   :out_of_bounds(Overrun { address, offset, count, block, block_size: @bytes.size })
 }
 
-type Run { heap: OnceHeap, blocks: List<ModelBlock> = [], writes: Int = 0 }
+// Where a block was made, and the address that its padding ran up to.
+data Origin { place: Int, end: Int }
+
+type Run {
+  heap: OnceHeap,
+  blocks: List<ModelBlock> = [],
+  writes: Int = 0,
+  place_count: Int,
+  depth: Int,
+  place: Int = 0,
+  // There's one for each of `blocks`.
+  origins: List<Origin> = [],
+  // The index of every block that has been freed at each place, in order.
+  frees: List<List<Int>>,
+}
+
+fn Run.new(page_count: Int, place_count: Int, depth: Int) -> Run {
+  heap = OnceHeap.new(page_count, place_count, depth)
+  Run { heap, place_count, depth, frees: List.filled(place_count, List<Int>()) }
+}
+
+fn Run.set_place(edit self, place: Int) {
+  if 0 <= place < @place_count {
+    @heap.set_place(place)
+    @place = place
+  } else {
+    expect @heap.set_place(place) fails :no_such_place(place)
+  }
+
+  expect @heap.place == @place
+}
 
 fn Run.live(self) -> List<ModelBlock> { @blocks.filter(block => block.is_live) }
 
@@ -47,6 +80,11 @@ fn Run.allocate(edit self, size: Int, lifetime: Lifetime) {
   expect neighbors.all(other => other.lifetime == lifetime and other.start < block.start)
   expect not neighbors.is_empty() or @blocks.all(other => other.start < block.start)
   @blocks.push(block)
+
+  // It's the last on its page, so any live addresses after it there are its padding.
+  var end = block.end().round_up(16)
+  while end % page_size != 0 and @heap.is_live(Address(end)) { end += 16 }
+  @origins.push(Origin { place: @place, end })
 }
 
 fn Run.free(edit self, index: Int) {
@@ -54,6 +92,7 @@ fn Run.free(edit self, index: Int) {
   if @blocks[index].is_live {
     @heap.free(address)
     @blocks[index].is_live = false
+    @frees[@place].push(index)
   } else {
     expect @heap.free(address) fails :dead(address)
   }
@@ -129,6 +168,73 @@ fn Run.compare(self) {
   pages.extend(@blocks.map(block => block.start / page_size).filter(page => @is_open(page)))
   expect @heap.pages_in_use() == pages.size
   expect @heap.table_parts() == Set.of(pages.keys().map(page => page / 16)).size
+
+  for index, block in @blocks {
+    end = @origins[index].end
+    for address in [block.start - 1, block.start, end - 1, end] {
+      expect @heap.describe(Address(address)) == @description(Address(address))
+    }
+  }
+
+  expect @heap.list() == @list()
+  report = @heap.report()
+  expect report == @report()
+  expect report.sum(row => row.blocks) == @heap.live_blocks
+  expect report.sum(row => row.bytes) == @heap.live_bytes
+}
+
+fn Run.shown(self, index: Int) -> LiveBlock {
+  block = @blocks[index]
+  LiveBlock { start: Address(block.start), size: block.bytes.size, made_at: @origins[index].place }
+}
+
+fn Run.description(self, address: Address) -> Description {
+  for index, block in @blocks {
+    if not block.start <= Int(address) < @origins[index].end { continue }
+    if block.is_live { return :live(@shown(index)) }
+    LiveBlock { start, size, made_at } = @shown(index)
+    for freed_at, frees in @frees {
+      if frees.last_items(@depth).has(index) {
+        return :freed(FreedBlock { start, size, made_at, freed_at })
+      }
+    }
+  }
+
+  _ = @heap.load_byte(address, 0) catch e {
+    return if e is :unissued(_) { :never_given(address) } else { :no_record(address) }
+  }
+
+  panic("an address with no live block was read")
+}
+
+fn Run.live_indexes(self) -> List<Int> {
+  List.filled_by(@blocks.size, index => index).filter(index => @blocks[index].is_live)
+}
+
+fn Run.list(self) -> List<LiveBlock> {
+  @live_indexes().map(index => @shown(index)).sorted_by(block => block.start)
+}
+
+fn Run.report(self) -> List<ReportRow> {
+  var rows = List<ReportRow>()
+  for place in 0..@place_count {
+    made =
+      @live_indexes().filter(index => @origins[index].place == place).map(index => @blocks[index])
+    bytes = made.sum(block => block.bytes.size)
+    pages = Set.of(made.flat_map(block => block.pages())).size
+    if not made.is_empty() {
+      rows.push(ReportRow { place, blocks: made.size, bytes, pages })
+    }
+  }
+
+  rows.sorted_by(row => -row.pages)  // The sort is stable, so the lower place wins a tie.
+}
+
+// Places and records change nothing else, so a heap that has none has to keep in step.
+fn Run.compare_with(self, placeless: Run) {
+  expect @blocks == placeless.blocks
+  expect @heap.pages_in_use() == placeless.heap.pages_in_use()
+  expect @heap.table_parts() == placeless.heap.table_parts()
 }
 
 // A page is open if the heap hasn't yet reached its last address.
@@ -145,58 +251,84 @@ type Step =
   | free(u8)
   | access(u8, u16, u16, u8)
   | load_and_store(u8, u16, u16, Int)
+  | set_place(u8)
 
 type SmallHeap = Int where 1 <= it <= 8
+type FewPlaces = Int where 1 <= it <= 3
+type SmallDepth = Int where 0 <= it <= 3
 
-test "any few steps agree with the plain version" (page_count: SmallHeap, steps: List<Step>) {
-  var run = Run { heap: OnceHeap.new(page_count) }
-  run.allocate(24, :short)
+fn Run.take_step(edit self, step: Step) {
+  match step {
+    :allocate(pick, lifetime) => @allocate(sizes[Int(pick) % sizes.size], lifetime)
+    :free(pick) => @free(Int(pick) % @blocks.size)
+    :access(pick, through, position, count) => {
+      @access(Int(pick) % @blocks.size, through, Int(position) - 2, count)
+    }
+    :load_and_store(pick, through, position, value) => {
+      @load_and_store(Int(pick) % @blocks.size, through, Int(position) - 2, value)
+    }
+    :set_place(pick) => @set_place(Int(pick) % 5 - 1)
+  }
+}
+
+test "any few steps agree with the plain version" (
+  page_count: SmallHeap,
+  place_count: FewPlaces,
+  depth: SmallDepth,
+  steps: List<Step>,
+) {
+  var runs = [Run.new(page_count, place_count, depth), Run.new(page_count, 1, 0)]
+  for edit run in runs { run.allocate(24, :short) }
   for step in steps {
-    match step {
-      :allocate(pick, lifetime) => run.allocate(sizes[Int(pick) % sizes.size], lifetime)
-      :free(pick) => run.free(Int(pick) % run.blocks.size)
-      :access(pick, through, position, count) => {
-        run.access(Int(pick) % run.blocks.size, through, Int(position) - 2, count)
-      }
-      :load_and_store(pick, through, position, value) => {
-        run.load_and_store(Int(pick) % run.blocks.size, through, Int(position) - 2, value)
-      }
+    for edit run in runs {
+      run.take_step(step)
+      run.compare()
     }
 
-    run.compare()
+    runs[0].compare_with(runs[1])
+  }
+}
+
+fn Run.take_random_step(edit self, edit rng: random.Rng, step: Int) {
+  @set_place(rng.below(7) - 1)
+  lifetime = Lifetime.all[rng.below(3)]
+  index = rng.below(@blocks.size)
+  size = @blocks[index].bytes.size
+  match rng.below(8) {
+    0 | 1 => @allocate(sizes[rng.below(sizes.size)], lifetime)
+    2 => @allocate(rng.below(2100), lifetime)
+    3..=5 => @free(@live_from(index))
+    6 => {
+      @access(index, rng.below(10_000), rng.below(size + 4) - 2, rng.below(9))
+      @load_and_store(index, rng.below(10_000), rng.below(size + 4) - 2, -step)
+    }
+    else => {
+      live = @live_from(index)
+      live_size = @blocks[live].bytes.size
+      @access(live, rng.below(10_000), 0, live_size)
+      @load_and_store(live, rng.below(10_000), rng.below(live_size + 1), rng.below(1 << 62))
+    }
   }
 }
 
 // Generated lists are too short to go around the region many times, which this does.
 test "a long run agrees with the plain version" {
   set_time_limit(120s)
-  seed = each(0..4)
-  var rng = random.new(seed), run = Run { heap: OnceHeap.new(each(3, 24)) }
-  run.allocate(24, :short)
+  (seed, place_count, depth) = each((0, 5, 0), (1, 1, 7), (2, 5, 3), (3, 4, 40))
+  page_count = each(3, 24)
+  var runs = [Run.new(page_count, place_count, depth), Run.new(page_count, 1, 0)]
+  var rngs = [random.new(seed), random.new(seed)]
+  for edit run in runs { run.allocate(24, :short) }
   for step in 0..1500 {
-    lifetime = Lifetime.all[rng.below(3)]
-    index = rng.below(run.blocks.size)
-    size = run.blocks[index].bytes.size
-    match rng.below(8) {
-      0 | 1 => run.allocate(sizes[rng.below(sizes.size)], lifetime)
-      2 => run.allocate(rng.below(2100), lifetime)
-      3..=5 => run.free(run.live_from(index))
-      6 => {
-        run.access(index, rng.below(10_000), rng.below(size + 4) - 2, rng.below(9))
-        run.load_and_store(index, rng.below(10_000), rng.below(size + 4) - 2, -step)
-      }
-      else => {
-        live = run.live_from(index)
-        live_size = run.blocks[live].bytes.size
-        run.access(live, rng.below(10_000), 0, live_size)
-        run.load_and_store(live, rng.below(10_000), rng.below(live_size + 1), rng.below(1 << 62))
-      }
+    for index, edit run in runs {
+      run.take_random_step(edit rngs[index], step)
+      if step % 25 == 24 { run.compare() }
     }
 
-    if step % 25 == 24 { run.compare() }
+    runs[0].compare_with(runs[1])
   }
 
-  expect run.blocks.any(block => block.start > 5 * run.heap.page_count * page_size)
+  expect runs[0].blocks.any(block => block.start > 5 * page_count * page_size)
 }
 
 // Returns the first live block from that index on, or the same index if there isn't one.
