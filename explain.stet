@@ -46,6 +46,34 @@ Description is Shown {
 
 // Says which block has the address, which can be any number.
 pub fn OnceHeap.describe(self, address: Address) -> Description {
+  claim if @block_at(Int(address)) is some(block) {
+    result is :live(live)
+      and (Int(live.start), live.size, live.made_at) == (block.start, block.size, block.made_at)
+  }
+
+  claim if not @is_spent(Int(address)) { result == :never_given(address) }
+  claim if @is_dead(address) { result is :freed(_) or result == :no_record(address) }
+
+  // It's described as freed just when one of the places' recent records has the address.
+  claim every place: Int {
+    every age in 0..@depth() {
+      if @recent(place, age) is some(record) and record.has(Int(address)) { result is :freed(_) }
+    }
+  }
+
+  claim if result is :freed(freed) {
+    any age in 0..@depth() {
+      @recent(freed.freed_at, age) is some(record)
+        and record.has(Int(address))
+        and (Int(freed.start), freed.size) == (record.start, record.size)
+        and freed.made_at == record.made_at
+    }
+  }
+
+  claim never allocates
+  claim never panics
+  claim terminates
+
   if @find_block(Int(address)) is some(block) { return :live(@shown(block)) }
   if @space.is_unissued(Int(address)) { return :never_given(address) }
   Record { start, size, made_at, freed_at, .. } =

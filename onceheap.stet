@@ -11,7 +11,7 @@ import ./heap/addresses { AddressSpace, Page }
 import ./heap/groups { Group, SmallSize, alignment, group_count, group_of, max_small_size }
 import ./heap/page_table { PageTable }
 import ./heap/places
-import ./heap/records { Record, Records, max_records }
+import ./heap/records { Records, max_records }
 import ./heap/region { Block, Region }
 
 part explain, terms, proofs/onceheap
@@ -106,6 +106,10 @@ pub unique type OnceHeap {
   claim are_placed(@space, @region, @open_frames)
   claim are_whole(@space, @region)
   claim @place < @place_count and @region.has_places == (@place_count > 1)
+  claim @records.depth == 0 or @records.ring_count() == @place_count
+
+  // A record's addresses are all dead.
+  claim are_dead(@records, @space, @region)
 
   // No write reaches an address that's still to be issued, so a new block starts as zeros.
   claim are_blank(@space, @region)
@@ -120,6 +124,13 @@ pub unique type OnceHeap {
   }
 
   claim every pub method { @page_count == old @page_count }
+  claim every pub method {
+    @place_count == old @place_count and @depth() == (old self).depth()
+  }
+  claim every pub method except [set_place] { @place == old @place }
+
+  // Only a free makes or drops a record.
+  claim every pub method except [free] { identical(@records, old @records) }
 
   // No group goes back to a lower address.
   claim every pub method { @space.is_ahead_of(old @space) }
@@ -134,7 +145,7 @@ pub unique type OnceHeap {
     }
   }
 
-  // A live block stays live, at the same address and with the same size.
+  // A live block stays live, at the same address and with the same size and place.
   claim every pub method except [free] {
     every address: Int {
       if (old self).block_at(address) is some(block) { @block_at(address) == block }
@@ -165,6 +176,7 @@ pub fn OnceHeap.new(
 ) -> OnceHeap {
   require depth <= max_records / place_count
   claim result.page_count == page_count and result.space.next_page == 1
+  claim result.place_count == place_count and result.place == 0 and result.depth() == depth
   claim every address: Int {
     result.block_at(address) is none and not result.is_spent(address)
   }
@@ -187,6 +199,11 @@ pub fn OnceHeap.new(
 
 // Sets the current place, which has to be from 0 to place_count - 1.
 pub fn OnceHeap.set_place(edit self, place: Int) fails PlaceError {
+  claim if 0 <= place < @place_count { succeeds } else { fails :no_such_place(place) }
+  claim identical(self, if succeeds { OnceHeap { ..old self, place } } else { old self })
+  claim never allocates
+  claim never panics
+
   if not 0 <= place < @place_count { fail :no_such_place(place) }
   @place = place
 }
@@ -251,7 +268,10 @@ pub fn OnceHeap.free(edit self, address: Address) fails AccessError {
   claim if fails { identical(self, old self) }
   claim succeeds
     == ((old self).block_at(Int(address)) is some(block) and block.start == Int(address))
-  claim if succeeds { @lost(old self, Int(address)) }
+  claim if succeeds {
+    @lost(old self, Int(address)) and @recorded(old self, Int(address))
+  }
+
   claim if fails error {
     if @is_live(address) {
       error == :not_block_start(address)
@@ -622,6 +642,10 @@ fn OnceHeap.recycle_if_idle(edit self, group: Group) {
 
 // This is kept out of line, so that it doesn't slow down `free` for a heap that has no records.
 fn OnceHeap.release_and_record(edit self, block: Block) {
+  proved require @is_found(block, block.start) and @records.depth > 0
+  claim @lost(old self, block.start) and @kept_contents(old self) and identical(@space, old @space)
+  claim @recorded(old self, block.start)
+
   hint.no_inline()
   record = Record {
     start: block.start,

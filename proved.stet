@@ -1,5 +1,5 @@
 // Laws about several calls. This file is only here for its proofs, and users can't import it.
-import ./onceheap { AccessError, Address, Extent, Lifetime, OnceHeap }
+import ./onceheap { AccessError, Address, Description, Extent, Lifetime, OnceHeap }
 
 // Every call that can change a heap.
 pub type Call =
@@ -8,6 +8,7 @@ pub type Call =
   | write(Address, Int, List<u8>)
   | store_byte(Address, Int, u8)
   | store_int(Address, Int, Int)
+  | set_place(Int)
 
 // No address is issued twice: two blocks don't share one, whatever is done between them.
 pub fn allocate_twice(
@@ -98,10 +99,93 @@ pub fn use_after_free(
   }
 }
 
+// A freed block is described truly, from any of its addresses, until `depth` more blocks have been
+// freed at the same place. From then on it has no record. Nothing else that's done makes any
+// difference. This returns the description, and how many such frees there were.
+pub fn describe_after_free(
+  edit heap: OnceHeap,
+  start: Address,
+  calls: [Call],
+  stale: Address,
+) -> (Description, Int) {
+  spec before = old heap
+
+  claim if before.block_at(Int(stale)) is some(block) and block.start == Int(start) {
+    succeeds
+      and if result.1 < before.depth() {
+        result.0 is :freed(freed)
+          and (freed.start, freed.size) == (start, block.size)
+          and (freed.made_at, freed.freed_at) == (block.made_at, before.place)
+      } else {
+        result.0 == :no_record(stale)
+      }
+  }
+
+  place = heap.place
+  heap.free(start)
+  spec extent = before.block_at(Int(start)) else never
+  spec is_its_address = extent.has(Int(stale))
+  prove if is_its_address { is_only_record(heap, stale, extent, place, 0) }
+
+  var later_frees = 0
+  for call in calls {
+    invariant heap.depth() == before.depth() and later_frees >= 0
+    invariant if is_its_address { is_only_record(heap, stale, extent, place, later_frees) }
+
+    if frees_at(edit heap, call, place, stale, proof_only(extent), later_frees) { later_frees += 1 }
+  }
+
+  (heap.describe(stale), later_frees)
+}
+
+// Whether the address is dead, and no record has it but the block's own, which has that place and
+// age unless it's too old.
+spec fn is_only_record(
+  heap: OnceHeap,
+  stale: Address,
+  block: Extent,
+  place: Int,
+  age: Int,
+) -> Bool {
+  heap.is_dead(stale)
+    and (age >= heap.depth()
+      or (heap.recent(place, age) is some(record) and onceheap.is_record_of(record, block, place)))
+    and every other_place: Int {
+      every other_age in 0..heap.depth() {
+        if heap.recent(other_place, other_age) is some(other) and other.has(Int(stale)) {
+          other_place == place and other_age == age
+        }
+      }
+    }
+}
+
+// Makes the call, and returns whether it freed a block at that place.
+fn frees_at(
+  edit heap: OnceHeap,
+  call: Call,
+  place: Int,
+  stale: Address,
+  block: ProofOnly<Extent>,
+  age: Size,
+) -> Bool {
+  claim heap.depth() == (old heap).depth()
+  claim if is_only_record(old heap, stale, block, place, age) {
+    is_only_record(heap, stale, block, place, age + Int(result))
+  }
+
+  if call is :free(address) {
+    heap.free(address) catch _ { return false }
+    heap.place == place
+  } else {
+    make(edit heap, call) catch _ {}
+    false
+  }
+}
+
 // Whether the call frees, or writes through, one of that block's addresses.
 spec fn is_aimed_at(call: Call, block: Extent) -> Bool {
   match call {
-    :allocate(_, _) => false
+    :allocate(_, _) | :set_place(_) => false
     :free(address)
       | :write(address, _, _)
       | :store_byte(address, _, _)
@@ -109,8 +193,8 @@ spec fn is_aimed_at(call: Call, block: Extent) -> Bool {
   }
 }
 
-// A live block keeps its address, size and contents through any calls that aren't aimed at it. It
-// doesn't matter what offsets they have, or whether they're refused.
+// A live block keeps its address, size, place and contents through any calls that aren't aimed at
+// it. It doesn't matter what offsets they have, or whether they're refused.
 pub fn leave_alone(edit heap: OnceHeap, address: Int, calls: [Call]) {
   spec before = old heap
 
@@ -144,11 +228,16 @@ fn make(edit heap: OnceHeap, call: Call) {
     }
   }
 
+  claim call is :free(_) or every place: Int {
+    every age: Int { heap.recent(place, age) == (old heap).recent(place, age) }
+  }
+
   match call {
     :allocate(size, lifetime) => _ = heap.allocate(size, lifetime)
     :free(address) => heap.free(address)
     :write(address, offset, bytes) => heap.write(address, offset, bytes)
     :store_byte(address, offset, value) => heap.store_byte(address, offset, value)
     :store_int(address, offset, value) => heap.store_int(address, offset, value)
+    :set_place(place) => heap.set_place(place)
   }
 }

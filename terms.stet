@@ -156,3 +156,29 @@ pub spec fn OnceHeap.lost(self, before: OnceHeap, start: Int) -> Bool {
     @block_at(address) == if block.has(address) { none } else { before.block_at(address) }
   }
 }
+
+// A freed block, as claims see it. Its addresses were start..end, which takes in any padding.
+pub type Record = records.Record
+
+// How many freed blocks it remembers for each place.
+pub spec fn OnceHeap.depth(self) -> Int { @records.depth }
+
+// The record of the block that was freed at that place, with `age` more frees there since.
+pub spec fn OnceHeap.recent(self, place: Int, age: Int) -> Record? { @records.recent(place, age) }
+
+// Whether that's a true record of the block, if it was freed at that place.
+pub spec fn is_record_of(record: Record, block: Extent, freed_at: Int) -> Bool {
+  (record.start, record.size, record.end) == (block.start, block.size, block.end)
+    and record.made_at == block.made_at
+    and record.freed_at == freed_at
+}
+
+// Whether the block which started there is now the current place's newest record, and the only
+// other change to the records is that the rest of that place's have aged by one.
+pub spec fn OnceHeap.recorded(self, before: OnceHeap, start: Int) -> Bool {
+  if before.depth() == 0 { return identical(@records, before.records) }
+  before.block_at(start) is some(block)
+    and @recent(before.place, 0) is some(record)
+    and is_record_of(record, block, before.place)
+    and @records.added(before.records, record)
+}

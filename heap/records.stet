@@ -6,6 +6,8 @@
 // holds its block. An address is in just one run of each length, so there are few keys to try.
 import ./places { PlaceCount }
 
+part proofs/records
+
 // How many records each place has.
 pub type Depth = Int where it >= 0
 
@@ -32,10 +34,57 @@ pub type Records {
   // Each record that isn't blank is in its bucket's chain. These hold indexes into `rings`.
   buckets: List<Int>,
   next: List<Int>,
+  links: ProofOnly<List<Link>>,
+}
+  claim @rings.size == @buckets.size == @next.size == @oldest.size * @depth
+  claim (@depth == 0) == (@rings.size == 0)
+  claim every position in @oldest { position < @depth }
+  claim are_in_rings(@rings, @depth)
+  claim are_keyed(@rings, @links, @buckets.size)
+  claim are_chained(@next, @links, @buckets)
+
+// How many places have a ring.
+pub spec fn Records.ring_count(self) -> Int { @oldest.size }
+
+// The record of the block that was freed at that place, with `age` more frees there since.
+pub spec fn Records.recent(self, place: Int, age: Int) -> Record? {
+  claim every address: Int {
+    if result is some(record) and record.has(address) { @covers(address) }
+  }
+
+  if not (0 <= place < @oldest.size and 0 <= age < @depth) { return none }
+  back = @oldest[place] - 1 - age
+  record = try @rings.get(place * @depth + if back < 0 { back + @depth } else { back })
+  if record == blank { none } else { record }
+}
+
+// Whether any record has the address.
+pub spec fn Records.covers(self, address: Int) -> Bool {
+  opaque
+  any record in @rings { record.has(address) }
+}
+
+// Whether that's now its place's newest record, and the only other change is that the rest of that
+// place's have aged by one.
+pub spec fn Records.added(self, before: Records, record: Record) -> Bool {
+  @depth == before.depth and every place: Int {
+    every age in 0..@depth {
+      @recent(place, age)
+        == if place != record.freed_at {
+          before.recent(place, age)
+        } else if age == 0 {
+          record
+        } else {
+          before.recent(place, age - 1)
+        }
+    }
+  }
 }
 
 pub fn Records.new(place_count: PlaceCount, depth: Depth) -> Records {
   require depth <= max_records / place_count
+  claim result.depth == depth and (depth == 0 or result.ring_count() == place_count)
+  claim every address: Int { not result.covers(address) }
 
   count = place_count * depth
   Records {
@@ -44,29 +93,66 @@ pub fn Records.new(place_count: PlaceCount, depth: Depth) -> Records {
     oldest: List.filled(if depth > 0 { place_count } else { 0 }, 0),
     buckets: List.filled(count, nothing),
     next: List.filled(count, nothing),
+    links: proof_only(unlinked(count)),
   }
 }
 
 // Puts the record in place of the oldest one that was freed at the same place.
 pub fn Records.add(edit self, record: Record) {
-  require @depth > 0
+  proved require record.freed_at < @ring_count() and 0 <= record.start < record.end
+  claim @added(old self, record) and @ring_count() == (old self).ring_count()
+  claim every address: Int {
+    if @covers(address) { record.has(address) or (old self).covers(address) }
+  }
+
+  claim never panics
 
   place = Int(record.freed_at)
   position = @oldest[place]
   index = place * @depth + position
   if @rings[index] != blank { @forget(index) }
   @rings[index] = record
-  @next[index] = replace(edit @buckets[record.bucket(@buckets.size)], index)
+  bucket = record.bucket(@buckets.size)
+  @links = proof_only(linked(@links, index, bucket, @buckets[bucket]))
+  @next[index] = replace(edit @buckets[bucket], index)
   @oldest[place] = if position + 1 < @depth { position + 1 } else { 0 }
 }
 
 // Returns the record that has the address.
 pub fn Records.find(self, address: Int) -> Record? {
-  if @depth == 0 { return none }
+  claim (result is not none) == @covers(address)
+  claim if result is some(record) {
+    record.has(address) and any age in 0..@depth { @recent(record.freed_at, age) == record }
+  }
+
+  claim never panics
+  claim terminates
+
+  if @buckets.is_empty() { return none }
 
   for span_bits in 0..64 {
-    var index = @buckets[bucket_of(address, span_bits, @buckets.size)]
+    invariant every record in @rings {
+      if record.has(address) { record.span_bits() >= span_bits }
+    }
+
+    bucket = bucket_of(address, span_bits, @buckets.size)
+    prove every at, record in @rings {
+      if record.has(address) and record.span_bits() == span_bits { is_in(@links, at, bucket) }
+    } by {
+      span_holds_block(record, address)
+    }
+
+    prove 0 <= bucket < @buckets.size
+    var index = @buckets[bucket]
     while index != nothing {
+      invariant index == nothing or is_in(@links, index, bucket)
+      invariant every at, record in @rings {
+        if record.has(address) and is_in(@links, at, bucket) { leads_to(@links, index, at) }
+      }
+
+      decreases if index == nothing { 0 } else { @links[index].rank + 1 }
+
+      proof is_recent(self, index)
       if @rings[index].has(address) { return @rings[index] }
       index = @next[index]
     }
@@ -77,6 +163,13 @@ pub fn Records.find(self, address: Int) -> Record? {
 
 // Takes a record out of its chain, and leaves a blank.
 fn Records.forget(edit self, index: Int) {
+  proved require 0 <= index < @rings.size and @rings[index] != blank
+  claim @rings == (old @rings).with_item_at(index, blank)
+  claim never panics
+  claim terminates
+
+  spec before = self
+  @links = proof_only(linked(@links, index, nothing, nothing))
   bucket = replace(edit @rings[index], blank).bucket(@buckets.size)
   if @buckets[bucket] == index {
     @buckets[bucket] = @next[index]
@@ -84,18 +177,32 @@ fn Records.forget(edit self, index: Int) {
   }
 
   var previous = @buckets[bucket]
-  while @next[previous] != index { previous = @next[previous] }
+  while @next[previous] != index {
+    invariant previous != index and is_in(before.links, previous, bucket)
+    invariant leads_to(before.links, previous, index)
+    decreases before.links[previous].rank
+
+    previous = @next[previous]
+  }
+
   @next[previous] = @next[index]
 }
 
 // Blocks don't overlap, so no two have the same span.
+fn Record.span_bits(self) -> Int { u64(@start ^ (@end - 1)).bit_width() }
+
 fn Record.bucket(self, bucket_count: Size) -> Int {
-  bucket_of(@start, u64(@start ^ (@end - 1)).bit_width(), bucket_count)
+  require 0 <= @start < @end
+  claim never panics
+
+  bucket_of(@start, @span_bits(), bucket_count)
 }
 
 // The bucket for the run of 2^span_bits addresses that has this one. A loop frees blocks at a fixed
 // stride, so the key is mixed twice: one multiplication would put some strides in a few buckets.
 fn bucket_of(address: Int, span_bits: Int, bucket_count: Size) -> Int {
+  claim if bucket_count > 0 { 0 <= result < bucket_count }
+
   hash = (u64.wrap(address >> span_bits) ^ (u64(span_bits) << 58)) *% 0x9e37_79b9_7f4a_7c15
   Int(((hash ^ (hash >> 32)) *% 0x9e37_79b9_7f4a_7c15).mul_high(u64(bucket_count)))
 }

@@ -278,6 +278,8 @@ pub inline fn Region.block_at(self, frame: u32, address: Int) -> Block? {
       and @is_record_of(address, block.frame, block.slot)
   }
 
+  claim if result is some(block) { block.frame < @capacity() and 0 <= block.slot < max_slots }
+
   @block_in(frame, @layouts[frame].slot_of(address))
 }
 
@@ -305,11 +307,23 @@ inline fn Region.block_in(self, frame: u32, slot: Int) -> Block? {
 
 // Where a live block was made.
 pub fn Region.place_of(self, block: Block) -> Place {
+  claim every address: Int {
+    if @is_record_of(address, block.frame, block.slot) and @extent_at(address) is some(extent) {
+      result == extent.made_at
+    }
+  }
+
   if @has_places { @places[block.frame][block.slot] } else { 0 }
 }
 
 // The address just past a live block's padding.
 pub fn Region.end_of(self, block: Block) -> Int {
+  claim if @is_record_of(block.start, block.frame, block.slot)
+      and @extent_at(block.start) is some(extent)
+      and (extent.start, extent.size) == (block.start, block.size) {
+    result == extent.end
+  }
+
   layout = @layouts[block.frame]
   block.start
     + if layout.reciprocal == 0 { block.size.round_up(page_size) } else { layout.slot_size }

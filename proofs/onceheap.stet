@@ -31,6 +31,14 @@ spec fn are_blank(space: AddressSpace, region: Region) -> Bool {
   every address: Int { space.is_spent(address) or region.byte_at(address) == 0 }
 }
 
+spec fn are_dead(records: Records, space: AddressSpace, region: Region) -> Bool {
+  every address: Int {
+    if records.covers(address) {
+      space.is_spent(address) and region.extent_at(address) is none
+    }
+  }
+}
+
 spec fn is_open(space: AddressSpace, region: Region, page: Int) -> Bool {
   region.group_on(page) is some(group)
     and 0 <= group < group_count
