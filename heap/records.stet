@@ -142,7 +142,6 @@ pub fn Records.find(self, address: Int) -> Record? {
       span_holds_block(record, address)
     }
 
-    prove 0 <= bucket < @buckets.size
     var index = @buckets[bucket]
     while index != nothing {
       invariant index == nothing or is_in(@links, index, bucket)

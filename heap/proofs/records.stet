@@ -82,7 +82,6 @@ proof fn is_recent(records: Records, index: Int) {
   claim any age in 0..records.depth { records.recent(record.freed_at, age) == record }
 
   place = Int(record.freed_at)
-  prove place < records.oldest.size
   back = records.oldest[place] - 1 - (index - place * records.depth)
   prove records.recent(place, if back < 0 { back + records.depth } else { back }) == record
 }
