@@ -82,6 +82,31 @@ fn time_whole_region(edit heap: OnceHeap) {
   if out != bytes { panic("a block's contents changed") }
 }
 
+fn time_records() {
+  var heap = OnceHeap.new(page_count, 1000, 100), rng = random.new(4)
+  blocks = List.filled_by(1_000_000, _ => heap.allocate(24, :long))
+  rounds = 20_000_000
+  timed("allocate and free, with 100,000 records", rounds, () => {
+    for round in 0..rounds {
+      heap.set_place(round % heap.place_count)
+      heap.free(heap.allocate(24, :short))
+    }
+  })
+
+  timed("list and report, for each block", blocks.size, () => {
+    if heap.list().size != heap.report()[0].blocks { panic("the list and the report disagree") }
+  })
+
+  for block in blocks { heap.free(block) }
+  timed("describe a forgotten block", blocks.size, () => {
+    for _ in blocks {
+      if heap.describe(blocks[rng.below(blocks.size - 100)]) is not :no_record(_) {
+        panic("an old record was kept")
+      }
+    }
+  })
+}
+
 fn labeled(edit heap: OnceHeap, size: Int) -> Address {
   block = heap.allocate(size, :medium)
   heap.store_int(block, 0, Int(block))
@@ -101,4 +126,5 @@ fn main() {
   time_scattered_pages(edit heap)
   time_whole_region(edit heap)
   if heap.pages_in_use() != 0 or heap.table_parts() != 0 { panic("a page was never recycled") }
+  time_records()
 }
