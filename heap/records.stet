@@ -19,8 +19,9 @@ pub data Record { start: Int, size: Int, end: Int, made_at: u16, freed_at: u16 }
 
 pub fn Record.has(self, address: Int) -> Bool { @start <= address < @end }
 
-// It has no addresses, so it's never found.
-const blank = Record { start: 0, size: 0, end: 0, made_at: 0, freed_at: 0 }
+// It has no addresses, so it's never found. It isn't all zeros, since the system would then put off
+// finding the memory for a list of them until they were used.
+const blank = Record { start: -1, size: 0, end: -1, made_at: 0, freed_at: 0 }
 
 // Marks an empty bucket or the end of a chain.
 const nothing = -1
