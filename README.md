@@ -22,19 +22,73 @@ fn main() {
 }
 ```
 
-demo/main.stet is a longer example, with a linked list. Build and run it with `stet build demo/main.stet -o tmp/demo && tmp/demo`.
+## Finding the line to blame
+
+A *place* is a number that your runtime picks, such as a line of the child's program. Set it as the program runs, and the heap can say where a block was made and freed, and which places are holding its pages.
+
+```stet
+import club/onceheap { OnceHeap }
+
+fn main() {
+  var heap = OnceHeap.new(16, place_count: 100, depth: 4)
+  heap.set_place(3)
+  score = heap.allocate(8, :short)
+  heap.set_place(7)
+  heap.free(score)
+
+  // A stale reference. This prints
+  // the block of 8 bytes at 0x1000 was made at place 3, and freed at place 7
+  _ = heap.load_int(score, 0) catch e {
+    if e is :dead(address) { Console.print("{heap.describe(address)}") }
+  }
+
+  // A leak. This prints
+  // line 9 left 50 blocks on 2 pages
+  heap.set_place(9)
+  for _ in 0..50 { _ = heap.allocate(100, :short) }
+  for row in heap.report() {
+    Console.print("line {row.place} left {row.blocks} blocks on {row.pages} pages")
+  }
+}
+```
+
+For each place, the heap remembers the last `depth` blocks that were freed there. Only a further free at the same place drops a record, so a busy loop can't push out another line's. A record holds no page.
+
+`describe` takes any number, and gives one of four answers. Match on it to read the facts, or print it as a sentence. A block answers for all of its addresses, padding included.
+
+| Answer | When |
+|-|-|
+| `:live(block)` | The block is live. It has `start`, `size` and `made_at`. |
+| `:freed(block)` | The block was freed, and is remembered. It has those, and `freed_at`. |
+| `:no_record(address)` | The address is dead, and either its block has been forgotten or it never had one. |
+| `:never_given(address)` | An access there would fail as `:unissued`. |
+
+`new` takes all the memory for places and records. A heap with one place and a depth of 0 needs none.
+
+| If a heap has | It takes this much more |
+|-|-|
+| More than one place | 512 bytes for each page, which is 12.5% of the region |
+| A depth above 0 | 48 bytes for each of its `place_count * depth` records, and 8 for each place |
+
+So 1,000 places with a depth of 10 take 488,000 bytes, and 16 pages add 8,192. The list and the report are ordinary lists of your program's, and take nothing from the region, so they work on a full heap.
+
+demo/main.stet is a longer example, with a stale pointer in a linked list and a leak that fills the heap. Build and run it with `stet build demo/main.stet -o tmp/demo && tmp/demo`.
 
 ## Calls
 
 | Call | What it does |
 |-|-|
-| `OnceHeap.new(page_count)` | Makes a heap, which can't be copied. It takes all of its memory at once, and stops the program if the machine hasn't that much, or if `page_count` isn't from 1 to 2^32 - 1. |
+| `OnceHeap.new(page_count, place_count = 1, depth = 0)` | Makes a heap, which can't be copied. It takes all of its memory at once, and stops the program if the machine hasn't that much, if `page_count` isn't from 1 to 2^32 - 1, if `place_count` isn't from 1 to 65,536, or if `depth` is negative. |
 | `allocate(size, lifetime)` | Returns the address of `size` zero bytes, aligned to 16. The size can be from 0 to the whole region. The lifetime is your guess: `:short`, `:medium` or `:long`. |
 | `free(address)` | Frees the block that starts there. |
 | `read(address, offset, edit out)`, `write(address, offset, bytes)` | Copies bytes out or in. |
 | `load_byte`, `load_int`, `store_byte`, `store_int` | The same for one byte, or a little-endian 64-bit number at any offset. |
 | `is_live(address)`, `size_of(address)` | Asks about a block. |
 | `live_blocks`, `live_bytes`, `page_count`, `pages_in_use()`, `table_parts()` | Says how full the heap is. |
+| `set_place(place)`, `place`, `place_count` | Sets or reads the current place, which starts at 0. Blocks are made and freed at the current place. |
+| `describe(address)` | Says which block has the address, or had it. It never fails. |
+| `list()` | Returns every live block, lowest address first, with its `start`, `size` and `made_at`. |
+| `report()` | Returns a row for each place that made a live block, with the `place`, its `blocks`, their `bytes`, and the `pages` that hold any of them. A shared page counts for each of its places. The most pages come first, and the lower place wins a tie. |
 
 `Int(address)` and `Address(number)` convert an address, so you can store one in a block, and `address.hex()` prints it. No block is at 0, so that can be your null. The same calls always give the same addresses, and an address only means something to the heap that issued it.
 
@@ -49,12 +103,13 @@ An access's address picks the block, and may point anywhere in it. Its offset ca
 | `:negative_size(size)` | `allocate` was asked for less than nothing. |
 | `:out_of_memory` | Live blocks are holding the pages that the new block needs, or it's larger than the whole region. |
 | `:out_of_addresses` | The heap has been through 2^63 bytes of addresses. It never starts again. |
+| `:no_such_place(place)` | `set_place` was given a number below 0, or `place_count` or more. |
 
 ## How it works
 
 Blocks of up to 2,048 bytes are grouped by size and lifetime. Each group fills one *open* page at a time, in order, and the page *closes* with its last slot. A larger block gets a run of pages to itself. Each new page is above all the earlier ones, and a two-level table maps it to any free part of the region.
 
-When a closed page's last block is freed, that call recycles its bytes, and prunes its part of the table if that's now empty. Bookkeeping is set aside at the start, and is about 9% on top of the region, whatever the heap's age.
+When a closed page's last block is freed, that call recycles its bytes, and prunes its part of the table if that's now empty. Bookkeeping is set aside at the start, and is about 9% on top of the region, whatever the heap's age. Places and records are extra, as above.
 
 A slot is never reused, so **one live block holds its whole page.** That's what the lifetime is for: a `:long` block doesn't land among `:short` ones and hold their page.
 
@@ -70,22 +125,30 @@ bench/main.stet times a 256 MiB region. Build and run it with `stet build bench/
 | A load, among 1,000 blocks | 11 ns |
 | A load, at random among 8,000,000 blocks | 120 ns |
 | Refusing a stale load | 55 to 200 ns |
+| Allocating and freeing a small block, with 100,000 records | 75 ns |
+| Describing a forgotten block, with as many | 800 ns |
+| The list and the report together, for each live block | 16 ns |
+
+Records are found by hashing, and the list and the report make one pass over the region's pages, so none of them slows down with the heap's age.
 
 ## What's proved, and what's tested
 
 Proved, for a heap of any size and any series of calls:
 - **No address is issued twice.** Two blocks never share even one address, whatever is done between their allocations.
 - **A freed block stays dead.** `free` makes all of its block's addresses dead, and no later call brings one back. Every read, write, load, store, `size_of` or `free` through one fails as `:dead`.
-- **A live block is left alone.** It keeps its address and size until it's freed. It starts as zeros, and a write or a store changes just the bytes that it names. A read or a load returns what's there.
+- **A live block is left alone.** It keeps its address, size and place until it's freed. It starts as zeros, and a write or a store changes just the bytes that it names. A read or a load returns what's there.
 - **An access can't leave its block.** It succeeds exactly when its address is live and its bytes are within the block's size. `free` succeeds exactly when it's given a live block's start. Otherwise each gives the failure in the table above, with the right address, offset and sizes in it.
 - **A closed page with no live block is recycled at once.** Between calls, no page whose addresses are all dead has real bytes, and a page is only open while it has room for another block.
 - **The table keeps nothing for a recycled page.** Each of its parts maps a page that's in use, so `table_parts()` is never more than `pages_in_use()`.
 - **A block is only refused for cause.** `:out_of_memory` means that it needs more new pages than live blocks have left over, and `:out_of_addresses` that its pages would reach 2^63. A page with a live block is filled slot by slot, and isn't closed until it's full.
 - **Addresses increase.** A block on a new page is above all the earlier ones, and any block is above the earlier ones of its size and lifetime. Each is a multiple of 16, and none is 0.
+- **A description is true.** A live block is described with its start, its size and the place that was current when it was allocated. The answer is `:never_given` exactly when an access would fail as `:unissued`. A dead one is only described as freed from a record, and only a successful `free` makes a record, of just the block that it freed.
+- **Each place's last frees are remembered.** From any of its addresses, a freed block is described with its start, size and both places until `depth` more blocks have been freed at the same place, whatever else is done. From then on it has no record.
+- **Places and records break none of these rules,** which are proved for any count of places and any depth. `set_place` accepts just the heap's places, and changes nothing but the current one.
 - **A call that's refused changes nothing.**
-- Allocating, freeing and the accesses always end. They can't panic, apart from the two sums below. In a native build, they never call the system's allocator.
+- Allocating, freeing, describing and the accesses always end. They can't panic, apart from the two sums below. In a native build, they never call the system's allocator.
 
-The claims are on the type and its calls in onceheap.stet, in words that terms.stet defines. proved.stet has those about several calls. The proofs go down through the page table and the region to the real bytes, and none of them runs in your program. Your own release does prove some of them again, which takes about half a minute the first time.
+The claims are on the type and its calls in onceheap.stet and explain.stet, in words that terms.stet defines. proved.stet has those about several calls. The proofs go down through the page table, the records and the region to the real bytes, and none of them runs in your program. Your own release does prove some of them again, which takes about half a minute the first time.
 
 A program that says `must not panic` can't use this package, though one that says `must only panic explicitly` can. Your own `claim never panics` can cover the accesses, but not `allocate` or `free`.
 
@@ -93,7 +156,9 @@ Only tested, mostly against a plain version that remembers every block (tests/mo
 - That blocks of different lifetimes never share a page.
 - That each block gets the smallest slot that holds it, and that a full page is at least half data if its blocks have 8 bytes or more.
 - That an empty open page keeps its bytes until they're needed, and which failure you get if both memory and addresses have run out.
+- The list and the report.
+- That the same calls give exactly the same addresses, contents, failures and recycling with places and records as without.
 - `live_blocks` and `live_bytes`. Their sums are checked for overflow at run time.
-- The exact value of `table_parts()`, the failures' messages, and `hex()`.
+- The exact value of `table_parts()`, the failures' messages, the descriptions' sentences, and `hex()`.
 
-test/aging.stet also sends 16 GiB of blocks through a 4 MiB region, in the built code. Speed and the 9% for bookkeeping are only measured.
+test/aging.stet also sends 16 GiB of blocks through a 4 MiB region, in the built code, and test/explaining.stet checks a million records and a million live blocks at 65,536 places. Speed and the sizes of the bookkeeping, places and records are only measured.
