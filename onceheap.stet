@@ -6,7 +6,6 @@
 
 pub module
 
-import hint
 import ./heap/addresses { AddressSpace, Page }
 import ./heap/groups { Group, SmallSize, alignment, group_count, group_of, max_small_size }
 import ./heap/page_table { PageTable }
@@ -640,13 +639,12 @@ fn OnceHeap.recycle_if_idle(edit self, group: Group) {
   recycle(edit @table, edit @region, page)
 }
 
-// This is kept out of line, so that it doesn't slow down `free` for a heap that has no records.
+// This is a path of its own, so that it doesn't slow down `free` for a heap that has no records.
 fn OnceHeap.release_and_record(edit self, block: Block) {
   proved require @is_found(block, block.start) and @records.depth > 0
   claim @lost(old self, block.start) and @kept_contents(old self) and identical(@space, old @space)
   claim @recorded(old self, block.start)
 
-  hint.no_inline()
   record = Record {
     start: block.start,
     size: block.size,
