@@ -9,20 +9,23 @@ None.
 3. A live block's address never changes, and its contents change only when that block is written to.
 4. A closed page with no live blocks is recycled immediately.
 5. The page table keeps nothing for recycled pages, so bookkeeping doesn't grow with the heap's age.
-6. A block that the region could hold is refused for want of memory only if live blocks are holding the pages that it needs. A page with a live block isn't closed until it's full.
+6. A block that the region could hold is refused for want of memory only if live blocks are holding the pages that it needs. A page with a live block isn't closed until it's full, or a clear frees its blocks.
 7. A call that's refused changes nothing.
 8. A description never gives a wrong block, size or place, however often the real bytes have been reused.
-9. The last blocks freed at each place, up to the depth, are always described as freed. Only a further free at that place drops a record.
+9. The last blocks freed at each place, up to the depth, are always described as freed. Only a further free at that place drops a record. A clear counts as a free of each live block, lowest address first, at the place that was current.
 10. Places and records never change what the other calls do. The addresses, contents, failures and recycling are the same, whether a block is remembered or forgotten.
 11. Describing, the list and the report change nothing, work on a full heap, and don't slow down with its age.
 12. All memory for places and records is taken when the heap is made. A heap with one place and a depth of 0 takes none.
+13. After a clear, no block is live, no page is in use and the current place is 0. Clearing never fails, takes no memory, and doesn't slow down with the heap's age.
+14. A run has just as much room on a cleared heap as on a new one, whatever the earlier runs did. The one exception is that rule 1 outranks this: a clear gives no addresses back, so a heap that has been through 2^63 bytes of them still fails with `:out_of_addresses`.
 
 ## Other rules
 - Addresses increase by page and within a group, so a block can be below an earlier block of another group, as in 0x1000, 0x2000, 0x1010.
 - Every heap starts at 0x1000, so an address from one heap may be live in another.
+- The next run after a clear starts on the first page of addresses that the heap hasn't used, so the same program gets different addresses on each run, and `table_parts()` may differ too.
 - A slot's padding counts as part of its block when an address is looked up, so `is_live` is true there. Reading or writing the padding is out of bounds.
 - When an allocation needs more pages than are free, all the empty open pages are recycled, and not just enough of them.
 - A block of more than 2,048 bytes shares no page, so its lifetime is ignored.
 - If both memory and addresses have run out, the failure is `:out_of_memory`.
-- The unused end of a page is described as never given while the page is open, and as having no record once it's closed.
+- The unused end of a page is described as never given while the page is open, and as having no record once it's closed. A clear closes every open page.
 - In the report, a block of 0 bytes counts its page, and an open page with no live block counts for no place.
