@@ -126,7 +126,7 @@ pub unique type OnceHeap {
   claim every pub method {
     @place_count == old @place_count and @depth() == (old self).depth()
   }
-  claim every pub method except [set_place] { @place == old @place }
+  claim every pub method except [set_place, clear] { @place == old @place }
 
   // Only a free makes or drops a record.
   claim every pub method except [free] { identical(@records, old @records) }
@@ -134,8 +134,9 @@ pub unique type OnceHeap {
   // No group goes back to a lower address.
   claim every pub method { @space.is_ahead_of(old @space) }
 
-  // Only an allocation uses up addresses, or closes a page.
-  claim every pub method except [allocate] { identical(@space, old @space) }
+  // Only an allocation uses up new pages of addresses, and only that or a clear closes a page.
+  claim every pub method except [allocate] { @space.next_page == old @space.next_page }
+  claim every pub method except [allocate, clear] { identical(@space, old @space) }
 
   // A dead address stays dead.
   claim every pub method {
@@ -145,7 +146,7 @@ pub unique type OnceHeap {
   }
 
   // A live block stays live, at the same address and with the same size and place.
-  claim every pub method except [free] {
+  claim every pub method except [free, clear] {
     every address: Int {
       if (old self).block_at(address) is some(block) { @block_at(address) == block }
     }
@@ -293,6 +294,29 @@ pub fn OnceHeap.free(edit self, address: Address) fails AccessError {
 
   if @records.depth == 0 { @release(block) } else { @release_and_record(block) }
   @add_to_totals(-1, -block.size)
+}
+
+// Frees every live block, recycles every page and sets the current place to 0, so that the next run
+// has all the room of a new heap. It gives no addresses back, so the earlier runs' stay dead.
+pub fn OnceHeap.clear(edit self) {
+  claim every address: Int { @block_at(address) is none }
+  claim @pages_in_use() == 0 and @table_parts() == 0
+  claim @live_blocks == 0 and @live_bytes == 0 and @place == 0
+  claim never allocates
+  claim never panics
+  claim terminates
+
+  // All of the blocks' addresses are dead.
+  claim every address: Int {
+    if (old self).block_at(address) is not none { @is_dead(Address(address)) }
+  }
+
+  @space.close_all()
+  @table.clear()
+  @region.clear()
+  @place = 0
+  @live_blocks = 0
+  @live_bytes = 0
 }
 
 // Fills `out` with the bytes at `offset` from the address.

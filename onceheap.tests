@@ -307,6 +307,19 @@ test "if both memory and addresses have run out, the failure is about memory" {
   expect heap.allocate(each(100, 5000), :short) fails :out_of_memory
 }
 
+test "a clear gives no addresses back, even when they have run out" {
+  var heap = heap_near_the_end(4, 2)
+  blocks = List.filled_by(2, _ => {
+    block = heap.allocate(16, :short)
+    heap.clear()
+    block
+  })
+
+  expect blocks == [0x7fff_ffff_ffff_d000, 0x7fff_ffff_ffff_e000]
+  expect heap.allocate(16, :short) fails :out_of_addresses
+  for block in blocks { expect heap.load_byte(block, 0) fails :dead(block) }
+}
+
 test "each refusal says what went wrong" {
   overrun = Overrun { address: 0x1004, offset: 6, count: 1, block: 0x1000, block_size: 10 }
   expect "{AccessError.out_of_bounds(overrun)}"

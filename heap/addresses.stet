@@ -129,6 +129,13 @@ pub fn AddressSpace.close(edit self, group: Group) {
   @remainders[group] = Remainder { next: 0, end: 0 }
 }
 
+// Gives up what's left of every open page, for good.
+pub fn AddressSpace.close_all(edit self) {
+  claim @next_page == old @next_page and every group in 0..group_count { @open_page(group) is none }
+
+  @remainders.fill(Remainder { next: 0, end: 0 })
+}
+
 // Hands out the next slot of the group's open page, and closes the page if that was its last.
 pub fn AddressSpace.take_slot(edit self, group: Group) -> Int {
   require @open_page(group) is not none

@@ -60,10 +60,7 @@ pub fn PageTable.new(frame_count: FrameCount) -> PageTable {
   claim result.mapped.is_empty() and result.is_pruned() and result.capacity() == frame_count
 
   bucket_bits = u64(frame_count).bit_width()
-  leaves = List.filled_by(frame_count, index => {
-    next = if index + 1 < frame_count { u32(index + 1) } else { nothing }
-    Leaf { key: 0, next, mapped_count: 0, frames: [nothing; leaf_size] }
-  })
+  leaves = List.filled_by(frame_count, index => spare_leaf(index, frame_count))
 
   PageTable {
     buckets: List.filled(1 << bucket_bits, nothing),
@@ -75,6 +72,27 @@ pub fn PageTable.new(frame_count: FrameCount) -> PageTable {
     leaf_of: proof_only(SpecMap<Int, u32>()),
     links: proof_only(all_spare(frame_count)),
   }
+}
+
+// Unmaps every page, which leaves the table as it was when it was new.
+pub fn PageTable.clear(edit self) {
+  claim @mapped.is_empty() and @is_pruned()
+  claim never panics
+
+  count = @leaves.size
+  for index, edit leaf in @leaves { leaf = spare_leaf(index, count) }
+  @buckets.fill(nothing)
+  @first_spare = 0
+  @leaves_in_use = 0
+  @mapped = proof_only(SpecMap<Int, u32>())
+  @leaf_of = proof_only(SpecMap<Int, u32>())
+  @links = proof_only(all_spare(count))
+}
+
+// In an empty table, the chain of spares runs through all the leaves in order.
+fn spare_leaf(index: Size, leaf_count: Size) -> Leaf {
+  next = if index + 1 < leaf_count { u32(index + 1) } else { nothing }
+  Leaf { key: 0, next, mapped_count: 0, frames: [nothing; leaf_size] }
 }
 
 pub inline fn PageTable.frame_of(self, page: Page) -> u32? {

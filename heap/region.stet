@@ -114,6 +114,26 @@ pub fn Region.new(frame_count: FrameCount, has_places: Bool) -> Region {
   }
 }
 
+// Removes every block, and frees every frame. A frame's bytes are zeroed when it's next taken.
+pub fn Region.clear(edit self) {
+  claim @mapped.is_empty()
+  claim never panics
+
+  count = @layouts.size
+  for frame in 0..count {
+    if @layouts[frame].live_count > 0 {
+      @marks[frame].fill(0)
+      @layouts[frame].live_count = 0
+    }
+
+    @free_frames[frame] = u32(count - 1 - frame)
+  }
+
+  @free_count = count
+  @mapped = proof_only(SpecMap<Int, u32>())
+  @roles = proof_only(all_free(count))
+}
+
 // Takes a free frame for a group's page, whose address is `start`.
 pub fn Region.take_for_group(edit self, group: Group, start: Int) -> u32 {
   spec page = start / page_size

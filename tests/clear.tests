@@ -1,0 +1,89 @@
+// Clearing the heap between runs, as a user of the package sees it.
+import onceheap { Address, OnceHeap, ReportRow, page_size }
+
+// Allocates short-lived blocks until one is refused for want of memory, and returns how many fit.
+fn OnceHeap.fill_with(edit self, size: Int) -> Int {
+  var count = 0
+  loop {
+    _ = @allocate(size, :short) catch :out_of_memory { return count }
+    count += 1
+  }
+}
+
+fn OnceHeap.expect_empty(self) {
+  expect (@live_blocks, @live_bytes, @pages_in_use(), @table_parts()) == (0, 0, 0, 0)
+  expect @list().is_empty() and @report().is_empty() and @place == 0
+}
+
+test "a clear leaves no block and no page, and so does a second" {
+  var heap = OnceHeap.new(16)
+  _ = heap.allocate(8, :short)
+  _ = heap.allocate(100, :long)
+  _ = heap.allocate(5000, :short)
+  expect (heap.live_blocks, heap.live_bytes, heap.pages_in_use()) == (3, 5108, 4)
+  for _ in 0..2 {
+    heap.clear()
+    heap.expect_empty()
+    expect heap.page_count == 16
+  }
+}
+
+test "clearing a new heap only resets its place" {
+  var heap = OnceHeap.new(1, 10, each(0, 2))
+  heap.set_place(9)
+  heap.clear()
+  heap.expect_empty()
+  expect heap.place_count == 10 and heap.allocate(8, :short) == 0x1000
+}
+
+test "a full heap has all of its room again after a clear" {
+  var heap = OnceHeap.new(4)
+  expect heap.fill_with(16) == 1024
+  heap.clear()
+  expect heap.allocate(16_384, :short) succeeds
+  heap.clear()
+  expect heap.fill_with(16) == 1024
+}
+
+test "a clear recycles an empty open page, so the next run doesn't start on a half-used one" {
+  var heap = OnceHeap.new(2)
+  for block in List.filled_by(100, _ => heap.allocate(16, :short)) { heap.free(block) }
+  expect heap.pages_in_use() == 1
+  heap.clear()
+  expect heap.pages_in_use() == 0
+  _ = heap.allocate(16, :long)
+  expect heap.fill_with(16) == 256
+}
+
+test "a run doesn't see the last one's bytes" {
+  var heap = OnceHeap.new(1), out = List.filled(4096, u8(0xee))
+  heap.write(heap.allocate(4096, :short), 0, List.filled(4096, u8(255)))
+  heap.clear()
+  heap.read(heap.allocate(4096, :short), 0, edit out)
+  expect out.all(byte => byte == 0)
+}
+
+test "the last run's addresses stay dead, with the unused end of its open page" {
+  var heap = OnceHeap.new(3)
+  expect heap.allocate(8, :short) == 0x1000 and heap.allocate(5000, :short) == 0x2000
+  heap.clear()
+  expect heap.size_of(0x4000) fails :unissued(0x4000)
+  expect heap.allocate(8, :short) == 0x4000 and heap.allocate(5000, :short) == 0x5000
+
+  stale = Address(each(0x1000, 0x1010, 0x1fff, 0x2000, 0x3fff))
+  expect heap.load_byte(stale, 0) fails :dead(stale)
+  expect heap.store_byte(stale, 0, 1) fails :dead(stale)
+  expect heap.free(stale) fails :dead(stale)
+  expect heap.describe(stale) == :no_record(stale)
+}
+
+test "a program that leaks can be run again and again, and is only blamed for its own run" {
+  set_time_limit(120s)
+  var heap = OnceHeap.new(16, 10, 2)
+  for _ in 0..10_000 {
+    heap.set_place(9)
+    for _ in 0..100 { _ = heap.allocate(100, :short) }
+    expect heap.report() == [ReportRow { place: 9, blocks: 100, bytes: 10_000, pages: 3 }]
+    heap.clear()
+  }
+}
