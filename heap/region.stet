@@ -8,7 +8,7 @@ import ./groups {
 import ./page_table { FrameCount }
 import ./places { Place }
 
-part proofs/region
+part frame_order, proofs/region
 
 const max_slots = page_size / alignment
 

@@ -32,3 +32,16 @@ test "a recycled frame comes back zeroed" {
   region.recycle(frame, proof_only(1))
   expect region.take_for_group(5, 0x2000) == frame and region.page(frame).all(byte => byte == 0)
 }
+
+// The starts are from a small range, so that there are ties, as a large block's frames are.
+test "the frames that have a live block are lined up by their starts" (frames: List<(u8, Bool)>) {
+  layouts = frames.map(((start, is_live)) => {
+    Layout { start: start % 32, slot_size: 0, reciprocal: 0, live_count: u16(is_live), group: 0 }
+  })
+
+  live = List.filled_by(frames.size, frame => u32(frame)).filter(frame => frames[frame].1)
+  var line = List.filled(live.size + each(0, 1), u32(0))
+  expect line_up(edit line, layouts) == live.size
+  expect line[..live.size].sorted() == live
+  expect line[..live.size].map(frame => layouts[frame].start).is_sorted()
+}
