@@ -128,8 +128,8 @@ pub unique type OnceHeap {
   }
   claim every pub method except [set_place, clear] { @place == old @place }
 
-  // Only a free makes or drops a record.
-  claim every pub method except [free] { identical(@records, old @records) }
+  // Only a free or a clear makes or drops a record.
+  claim every pub method except [free, clear] { identical(@records, old @records) }
 
   // No group goes back to a lower address.
   claim every pub method { @space.is_ahead_of(old @space) }
@@ -296,8 +296,9 @@ pub fn OnceHeap.free(edit self, address: Address) fails AccessError {
   @add_to_totals(-1, -block.size)
 }
 
-// Frees every live block, recycles every page and sets the current place to 0, so that the next run
-// has all the room of a new heap. It gives no addresses back, so the earlier runs' stay dead.
+// Frees every live block, lowest address first, at the current place. It then recycles every page
+// and sets the place to 0, so that the next run has all the room of a new heap. It gives no
+// addresses back, so the earlier runs' stay dead.
 pub fn OnceHeap.clear(edit self) {
   claim every address: Int { @block_at(address) is none }
   claim @pages_in_use() == 0 and @table_parts() == 0
@@ -311,6 +312,7 @@ pub fn OnceHeap.clear(edit self) {
     if (old self).block_at(address) is not none { @is_dead(Address(address)) }
   }
 
+  if @records.depth > 0 { @region.record_all(edit @records, @place) }
   @space.close_all()
   @table.clear()
   @region.clear()
@@ -669,14 +671,7 @@ fn OnceHeap.release_and_record(edit self, block: Block) {
   claim @lost(old self, block.start) and @kept_contents(old self) and identical(@space, old @space)
   claim @recorded(old self, block.start)
 
-  record = Record {
-    start: block.start,
-    size: block.size,
-    end: @region.end_of(block),
-    made_at: u16(@region.place_of(block)),
-    freed_at: u16(@place),
-  }
-
+  record = @region.record_of(block, @place)
   @release(block)
   @records.add(record)
 }

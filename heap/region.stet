@@ -7,6 +7,7 @@ import ./groups {
 }
 import ./page_table { FrameCount }
 import ./places { Place }
+import ./records { Record, Records }
 
 part frame_order, proofs/region
 
@@ -314,6 +315,32 @@ pub fn Region.each_block(self, visit: fn(Block)) {
     for slot in 0..max_slots {
       if @block_in(frame, slot) is some(block) { visit(block) }
     }
+  }
+}
+
+// Records each live block as freed at that place, lowest address first, but doesn't remove any.
+pub fn Region.record_all(edit self, edit records: Records, freed_at: Place) {
+  // Above its top, the stack of free frames has a spare position for each frame that's in use.
+  count = line_up(edit @free_frames[@free_count..], @layouts)
+  var last_start = 0
+  for frame in @free_frames[@free_count..@free_count + count] {
+    for slot in 0..max_slots {
+      block = @block_in(frame, slot) else continue
+      if block.start == last_start { continue }  // A large block is in each of its frames.
+      records.add(@record_of(block, freed_at))
+      last_start = block.start
+    }
+  }
+}
+
+// The record that a live block would leave, if it was freed at that place.
+pub inline fn Region.record_of(self, block: Block, freed_at: Place) -> Record {
+  Record {
+    start: block.start,
+    size: block.size,
+    end: @end_of(block),
+    made_at: u16(@place_of(block)),
+    freed_at: u16(freed_at),
   }
 }
 

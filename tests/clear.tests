@@ -1,5 +1,5 @@
 // Clearing the heap between runs, as a user of the package sees it.
-import onceheap { Address, OnceHeap, ReportRow, page_size }
+import onceheap { Address, Description, FreedBlock, OnceHeap, ReportRow, page_size }
 
 // Allocates short-lived blocks until one is refused for want of memory, and returns how many fit.
 fn OnceHeap.fill_with(edit self, size: Int) -> Int {
@@ -13,6 +13,10 @@ fn OnceHeap.fill_with(edit self, size: Int) -> Int {
 fn OnceHeap.expect_empty(self) {
   expect (@live_blocks, @live_bytes, @pages_in_use(), @table_parts()) == (0, 0, 0, 0)
   expect @list().is_empty() and @report().is_empty() and @place == 0
+}
+
+fn freed(start: Address, size: Int, made_at: Int, freed_at: Int) -> Description {
+  :freed(FreedBlock { start, size, made_at, freed_at })
 }
 
 test "a clear leaves no block and no page, and so does a second" {
@@ -75,6 +79,66 @@ test "the last run's addresses stay dead, with the unused end of its open page" 
   expect heap.store_byte(stale, 0, 1) fails :dead(stale)
   expect heap.free(stale) fails :dead(stale)
   expect heap.describe(stale) == :no_record(stale)
+}
+
+test "a clear frees at the current place, and keeps the heap's places and depth" {
+  var heap = OnceHeap.new(16, 10, 2)
+  heap.set_place(5)
+  blocks = List.filled_by(2, _ => heap.allocate(40, :short))
+  heap.set_place(9)
+  heap.clear()
+  expect heap.place == 0
+  expect blocks.all(block => heap.describe(block) == freed(block, 40, 5, 9))
+
+  fresh = heap.allocate(24, :short)
+  expect heap.report() == [ReportRow { place: 0, blocks: 1, bytes: 24, pages: 1 }]
+  expect heap.set_place(10) fails :no_such_place(10)
+  heap.set_place(9)
+  heap.free(fresh)
+  expect heap.describe(fresh) == freed(fresh, 24, 0, 9)
+  expect heap.describe(blocks[0]) == :no_record(blocks[0])
+  expect heap.describe(blocks[1]) == freed(blocks[1], 40, 5, 9)
+}
+
+// Neither the order that they were made in nor the order of their frames is the addresses' order.
+test "the highest blocks are the ones remembered, and a large one counts once" {
+  depth = each(1..8)
+  var heap = OnceHeap.new(6, 10, depth)
+  heap.set_place(1)
+  pages = List.filled_by(6, _ => heap.allocate(page_size, :long))
+  for index in [2, 0, 5, 1, 4] { heap.free(pages[index]) }
+  first = heap.allocate(0, :short)
+  large = heap.allocate(10_000, :short)
+  last = heap.allocate(100, :long)
+  second = heap.allocate(16, :short)
+  earlier = heap.allocate(16, :short)
+  heap.set_place(9)
+  heap.free(earlier)
+  heap.clear()
+
+  newest_first = [
+    (last, 100),
+    (large, 10_000),
+    (second, 16),
+    (first, 0),
+    (pages[3], page_size),
+    (earlier, 16),
+  ]
+  for age, (start, size) in newest_first {
+    inside = start + Address(max(size - 1, 0))
+    expect heap.describe(inside)
+      == if age < depth { freed(start, size, 1, 9) } else { :no_record(inside) }
+  }
+
+  expect heap.describe(pages[4]) == freed(pages[4], page_size, 1, 1)
+}
+
+test "a clear that has no block to free drops no record" {
+  var heap = OnceHeap.new(1, 1, 1)
+  block = heap.allocate(8, :short)
+  if each(true, false) { heap.free(block) } else { heap.clear() }
+  heap.clear()
+  expect heap.describe(block) == freed(block, 8, 0, 0)
 }
 
 test "a program that leaks can be run again and again, and is only blamed for its own run" {
