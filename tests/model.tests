@@ -98,6 +98,17 @@ fn Run.free(edit self, index: Int) {
   }
 }
 
+fn Run.clear(edit self) {
+  @heap.clear()
+  for index in @live_indexes().sorted_by(index => @blocks[index].start) {
+    @blocks[index].is_live = false
+    @frees[@place].push(index)
+  }
+
+  @place = 0
+  expect @heap.place == 0 and @heap.pages_in_use() == 0
+}
+
 // Writes `count` bytes at a position in the block, by way of one of its addresses, and reads them.
 fn Run.access(edit self, index: Int, through: Int, position: Int, count: Int) {
   edit block = @blocks[index]
@@ -252,6 +263,7 @@ type Step =
   | access(u8, u16, u16, u8)
   | load_and_store(u8, u16, u16, Int)
   | set_place(u8)
+  | clear
 
 type SmallHeap = Int where 1 <= it <= 8
 type FewPlaces = Int where 1 <= it <= 3
@@ -268,6 +280,7 @@ fn Run.take_step(edit self, step: Step) {
       @load_and_store(Int(pick) % @blocks.size, through, Int(position) - 2, value)
     }
     :set_place(pick) => @set_place(Int(pick) % 5 - 1)
+    :clear => @clear()
   }
 }
 
@@ -329,6 +342,42 @@ test "a long run agrees with the plain version" {
   }
 
   expect runs[0].blocks.any(block => block.start > 5 * page_count * page_size)
+}
+
+test "many runs with a clear between them agree with the plain version" {
+  set_time_limit(120s)
+  (seed, place_count, depth) = each((4, 1, 0), (5, 1, 7), (6, 5, 3), (7, 4, 40))
+  var run = Run.new(each(3, 40), place_count, depth), rng = random.new(seed)
+  run.allocate(24, :short)
+  for _ in 0..12 {
+    for step in 0..rng.below(120) { run.take_random_step(edit rng, step) }
+    run.compare()
+    run.clear()
+    run.compare()
+  }
+}
+
+test "a run has just the room on a cleared heap that it has on a new one" (seed: u32) {
+  set_time_limit(120s)
+  var rng = random.new(seed)
+  page_count = 1 + rng.below(12)
+  var earlier = Run.new(page_count, 5, 3)
+  earlier.allocate(24, :short)
+  for step in 0..rng.below(60) { earlier.take_random_step(edit rng, step) }
+  earlier.clear()
+
+  var runs = [Run.new(page_count, 5, 3), Run.new(page_count, 5, 3)], rngs = [rng, rng]
+  swap(edit runs[0].heap, edit earlier.heap)
+  for edit run in runs { run.allocate(24, :short) }
+  shift = runs[0].blocks[0].start - runs[1].blocks[0].start
+  for step in 0..60 {
+    for index, edit run in runs { run.take_random_step(edit rngs[index], step) }
+    expect runs[0].heap.pages_in_use() == runs[1].heap.pages_in_use()
+  }
+
+  // The same blocks were given and refused, and only their addresses are higher.
+  expect runs[0].blocks
+    == runs[1].blocks.map(block => ModelBlock { ..block, start: block.start + shift })
 }
 
 // Returns the first live block from that index on, or the same index if there isn't one.
