@@ -107,6 +107,17 @@ fn time_records() {
   })
 }
 
+fn time_clear(depth: Int) {
+  var heap = OnceHeap.new(page_count, 1, depth)
+  count = page_count * 128
+  for _ in 0..count { _ = heap.allocate(24, :short) }
+  timed("clear, depth {depth}, for each block", count, () => heap.clear())
+  rounds = 1000
+  timed("clear again, for each page", rounds * page_count, () => {
+    for _ in 0..rounds { heap.clear() }
+  })
+}
+
 fn labeled(edit heap: OnceHeap, size: Int) -> Address {
   block = heap.allocate(size, :medium)
   heap.store_int(block, 0, Int(block))
@@ -127,4 +138,5 @@ fn main() {
   time_whole_region(edit heap)
   if heap.pages_in_use() != 0 or heap.table_parts() != 0 { panic("a page was never recycled") }
   time_records()
+  for depth in [0, 100] { time_clear(depth) }
 }
