@@ -167,6 +167,32 @@ pub proof fn dead_page_is_recycled(heap: OnceHeap, page: Int) {
   if heap.region.is_held(page) { region.held_page_has_block(heap.region, page) }
 }
 
+// The blocks that a clear frees are just the live ones, each once and lowest address first.
+pub proof fn blocks_are_live_and_in_order(heap: OnceHeap) {
+  spec blocks = heap.blocks()
+
+  claim every block in blocks { heap.block_at(block.start) == block }
+  claim every address: Int {
+    if heap.block_at(address) is some(block) { blocks.has(block) }
+  }
+
+  claim every later in 0..blocks.size {
+    every at in 0..later { blocks[at].start < blocks[later].start }
+  }
+
+  region.blocks_are_listed(heap.region, addresses.page_limit * page_size)
+  prove every address: Int {
+    if heap.block_at(address) is some(block) { blocks.has(block) }
+  } by {
+    if heap.block_at(address) is some(block) {
+      prove heap.block_at(block.start) == block
+      prove heap.region.is_start(block.start)
+        and 0 <= block.start < addresses.page_limit * page_size
+      prove any listed in blocks { listed.start == block.start }
+    }
+  }
+}
+
 // Makes a heap with page_count * page_size bytes for blocks, which remembers the last `depth`
 // blocks that were freed at each of its places. It takes all of its memory now.
 pub fn OnceHeap.new(
@@ -303,6 +329,7 @@ pub fn OnceHeap.clear(edit self) {
   claim every address: Int { @block_at(address) is none }
   claim @pages_in_use() == 0 and @table_parts() == 0
   claim @live_blocks == 0 and @live_bytes == 0 and @place == 0
+  claim @recorded_all(old self)
   claim never allocates
   claim never panics
   claim terminates
@@ -311,6 +338,9 @@ pub fn OnceHeap.clear(edit self) {
   claim every address: Int {
     if (old self).block_at(address) is not none { @is_dead(Address(address)) }
   }
+
+  // No page is left open, so the next run's blocks take just the pages that a new heap's would.
+  claim every group in 0..group_count { @space.open_page(group) is none }
 
   if @records.depth > 0 { @region.record_all(edit @records, @place) }
   @space.close_all()

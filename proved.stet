@@ -1,5 +1,5 @@
 // Laws about several calls. This file is only here for its proofs, and users can't import it.
-import ./onceheap { AccessError, Address, Description, Extent, Lifetime, OnceHeap }
+import ./onceheap { AccessError, Address, Description, Extent, Lifetime, OnceHeap, page_size }
 
 // Every call that can change a heap.
 pub type Call =
@@ -9,6 +9,7 @@ pub type Call =
   | store_byte(Address, Int, u8)
   | store_int(Address, Int, Int)
   | set_place(Int)
+  | clear
 
 // No address is issued twice: two blocks don't share one, whatever is done between them.
 pub fn allocate_twice(
@@ -99,6 +100,18 @@ pub fn use_after_free(
   }
 }
 
+// A clear leaves no room behind: whatever was done before it, a block of any size that the region
+// could hold is given next, unless the addresses have run out.
+pub fn allocate_after_clear(edit heap: OnceHeap, size: Size, lifetime: Lifetime) -> Address {
+  claim if size <= heap.page_count * page_size { succeeds or fails :out_of_addresses }
+
+  heap.clear()
+  heap.allocate(size, lifetime)
+}
+
+// A number of blocks that have been freed at one place.
+pub spec data Frees { count: Int }
+
 // A freed block is described truly, from any of its addresses, until `depth` more blocks have been
 // freed at the same place. From then on it has no record. Nothing else that's done makes any
 // difference. This returns the description, and how many such frees there were.
@@ -107,35 +120,69 @@ pub fn describe_after_free(
   start: Address,
   calls: [Call],
   stale: Address,
-) -> (Description, Int) {
+) -> (Description, ProofOnly<Frees>) {
   spec before = old heap
 
   claim if before.block_at(Int(stale)) is some(block) and block.start == Int(start) {
-    succeeds
-      and if result.1 < before.depth() {
-        result.0 is :freed(freed)
-          and (freed.start, freed.size) == (start, block.size)
-          and (freed.made_at, freed.freed_at) == (block.made_at, before.place)
-      } else {
-        result.0 == :no_record(stale)
-      }
+    succeeds and is_description_of(result.0, stale, block, before, result.1.count)
   }
 
   place = heap.place
   heap.free(start)
   spec extent = before.block_at(Int(start)) else never
-  spec is_its_address = extent.has(Int(stale))
-  prove if is_its_address { is_only_record(heap, stale, extent, place, 0) }
+  prove if extent.has(Int(stale)) { is_only_record(heap, stale, extent, place, 0) }
 
-  var later_frees = 0
-  for call in calls {
-    invariant heap.depth() == before.depth() and later_frees >= 0
-    invariant if is_its_address { is_only_record(heap, stale, extent, place, later_frees) }
+  frees =
+    make_all(edit heap, calls, place, stale, proof_only(extent), proof_only(Frees { count: 0 }))
+  (heap.describe(stale), frees)
+}
 
-    if frees_at(edit heap, call, place, stale, proof_only(extent), later_frees) { later_frees += 1 }
+// The same goes for the block at that index among those that a clear frees, and those above it
+// count as later frees. Its addresses are dead, whatever is done afterward.
+pub fn describe_after_clear(
+  edit heap: OnceHeap,
+  index: Size,
+  calls: [Call],
+  stale: Address,
+) -> (Description, ProofOnly<Frees>) {
+  spec before = old heap
+  spec blocks = before.blocks()
+
+  proved require index < heap.blocks().size and heap.blocks()[index].has(Int(stale))
+  claim heap.is_dead(stale)
+  claim is_description_of(result.0, stale, blocks[index], before, result.1.count)
+
+  proof onceheap.blocks_are_live_and_in_order(heap)
+  prove heap.block_at(Int(stale)) == blocks[index]
+  prove every at, block in blocks {
+    if block.has(Int(stale)) { at == index }
+  } by {
+    prove heap.block_at(block.start) == block
+    prove heap.block_at(Int(stale)) == block
   }
 
-  (heap.describe(stale), later_frees)
+  place = heap.place
+  heap.clear()
+  spec above = Frees { count: blocks.size - 1 - index }
+  prove is_only_record(heap, stale, blocks[index], place, above.count)
+
+  frees = make_all(edit heap, calls, place, stale, proof_only(blocks[index]), proof_only(above))
+  (heap.describe(stale), frees)
+}
+
+// Whether that's the answer for a block that was freed at the place which was current `before`,
+// with `age` more frees there since.
+spec fn is_description_of(
+  description: Description,
+  stale: Address,
+  block: Extent,
+  before: OnceHeap,
+  age: Int,
+) -> Bool {
+  if age >= before.depth() { return description == :no_record(stale) }
+  description is :freed(freed)
+    and (Int(freed.start), freed.size) == (block.start, block.size)
+    and (freed.made_at, freed.freed_at) == (block.made_at, before.place)
 }
 
 // Whether the address is dead, and no record has it but the block's own, which has that place and
@@ -159,33 +206,71 @@ spec fn is_only_record(
     }
 }
 
-// Makes the call, and returns whether it freed a block at that place.
+// Makes the calls, and adds the blocks that they free at that place to `earlier`.
+fn make_all(
+  edit heap: OnceHeap,
+  calls: [Call],
+  place: Int,
+  stale: Address,
+  block: ProofOnly<Extent>,
+  earlier: ProofOnly<Frees>,
+) -> ProofOnly<Frees> {
+  spec was_only_record = is_only_record(old heap, stale, block, place, earlier.count)
+
+  proved require earlier.count >= 0
+  claim heap.depth() == (old heap).depth() and result.count >= 0
+  claim if was_only_record { is_only_record(heap, stale, block, place, result.count) }
+
+  var frees = earlier
+  for call in calls {
+    invariant heap.depth() == (old heap).depth() and frees.count >= 0
+    invariant if was_only_record { is_only_record(heap, stale, block, place, frees.count) }
+
+    frees = frees_at(edit heap, call, place, stale, block, frees)
+  }
+
+  frees
+}
+
+// The same for one call. A clear frees each live block.
 fn frees_at(
   edit heap: OnceHeap,
   call: Call,
   place: Int,
   stale: Address,
   block: ProofOnly<Extent>,
-  age: Size,
-) -> Bool {
-  claim heap.depth() == (old heap).depth()
-  claim if is_only_record(old heap, stale, block, place, age) {
-    is_only_record(heap, stale, block, place, age + Int(result))
+  earlier: ProofOnly<Frees>,
+) -> ProofOnly<Frees> {
+  proved require earlier.count >= 0
+  claim heap.depth() == (old heap).depth() and result.count >= 0
+  claim if is_only_record(old heap, stale, block, place, earlier.count) {
+    is_only_record(heap, stale, block, place, result.count)
   }
 
-  if call is :free(address) {
-    heap.free(address) catch _ { return false }
-    heap.place == place
-  } else {
-    make(edit heap, call) catch _ {}
-    false
+  is_there = heap.place == place
+  match call {
+    :free(address) => {
+      heap.free(address) catch _ { return earlier }
+      proof_only(Frees { count: earlier.count + Int(is_there) })
+    }
+    :clear => {
+      proof onceheap.blocks_are_live_and_in_order(heap)
+      spec live = heap.blocks().size
+      heap.clear()
+      proof_only(Frees { count: earlier.count + if is_there { live } else { 0 } })
+    }
+    else => {
+      make(edit heap, call) catch _ {}
+      earlier
+    }
   }
 }
 
-// Whether the call frees, or writes through, one of that block's addresses.
+// Whether the call frees, or writes through, one of that block's addresses. A clear frees them all.
 spec fn is_aimed_at(call: Call, block: Extent) -> Bool {
   match call {
     :allocate(_, _) | :set_place(_) => false
+    :clear => true
     :free(address)
       | :write(address, _, _)
       | :store_byte(address, _, _)
@@ -228,7 +313,7 @@ fn make(edit heap: OnceHeap, call: Call) {
     }
   }
 
-  claim call is :free(_) or every place: Int {
+  claim call is :free(_) | :clear or every place: Int {
     every age: Int { heap.recent(place, age) == (old heap).recent(place, age) }
   }
 
@@ -239,5 +324,6 @@ fn make(edit heap: OnceHeap, call: Call) {
     :store_byte(address, offset, value) => heap.store_byte(address, offset, value)
     :store_int(address, offset, value) => heap.store_int(address, offset, value)
     :set_place(place) => heap.set_place(place)
+    :clear => heap.clear()
   }
 }

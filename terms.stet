@@ -7,6 +7,9 @@ pub type Extent = region.Extent
 // The live block that has the address.
 pub spec fn OnceHeap.block_at(self, address: Int) -> Extent? { @region.extent_at(address) }
 
+// The live blocks, lowest address first.
+pub spec fn OnceHeap.blocks(self) -> [Extent] { @region.blocks() }
+
 // The byte at a live address.
 pub spec fn OnceHeap.byte_at(self, address: Int) -> u8 { @region.byte_at(address) }
 
@@ -181,4 +184,11 @@ pub spec fn OnceHeap.recorded(self, before: OnceHeap, start: Int) -> Bool {
     and @recent(before.place, 0) is some(record)
     and is_record_of(record, block, before.place)
     and @records.added(before.records, record)
+}
+
+// Whether the blocks that were live are now the newest records of the place that was current, with
+// the highest first, and the only other change is that the rest of that place's have aged by as
+// many.
+pub spec fn OnceHeap.recorded_all(self, before: OnceHeap) -> Bool {
+  region.were_recorded(@records, before.records, before.blocks(), before.place)
 }

@@ -34,7 +34,7 @@ pub type PageTable {
   links: ProofOnly<List<Link>>,
 }
   claim @buckets.size == 1 << (64 - @hash_shift)
-  claim @links.size == @leaves.size <= nothing
+  claim @links.size == @leaves.size <= nothing and not @leaves.is_empty()
   claim are_chained(@leaves, @links, @buckets, @first_spare)
   claim are_keyed(@leaves, @links, @leaf_of, @hash_shift)
   claim are_filled(@leaves, @links, @leaf_of, @mapped)
