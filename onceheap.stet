@@ -184,12 +184,7 @@ pub proof fn blocks_are_live_and_in_order(heap: OnceHeap) {
   prove every address: Int {
     if heap.block_at(address) is some(block) { blocks.has(block) }
   } by {
-    if heap.block_at(address) is some(block) {
-      prove heap.block_at(block.start) == block
-      prove heap.region.is_start(block.start)
-        and 0 <= block.start < addresses.page_limit * page_size
-      prove any listed in blocks { listed.start == block.start }
-    }
+    if heap.block_at(address) is some(block) { prove heap.block_at(block.start) == block }
   }
 }
 

@@ -156,9 +156,6 @@ pub fn describe_after_clear(
   prove heap.block_at(Int(stale)) == blocks[index]
   prove every at, block in blocks {
     if block.has(Int(stale)) { at == index }
-  } by {
-    prove heap.block_at(block.start) == block
-    prove heap.block_at(Int(stale)) == block
   }
 
   place = heap.place
@@ -223,9 +220,6 @@ fn make_all(
 
   var frees = earlier
   for call in calls {
-    invariant heap.depth() == (old heap).depth() and frees.count >= 0
-    invariant if was_only_record { is_only_record(heap, stale, block, place, frees.count) }
-
     frees = frees_at(edit heap, call, place, stale, block, frees)
   }
 

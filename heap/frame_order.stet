@@ -13,7 +13,6 @@ fn line_up(edit line: [u32], layouts: [Layout]) -> Size {
   var count = 0
   for frame, layout in layouts {
     invariant count == layouts[..frame].count(other => other.live_count > 0)
-    invariant 0 <= count <= line.size
     invariant every at in 0..count { line[at] < frame and layouts[line[at]].live_count > 0 }
     invariant every other in 0..frame {
       if layouts[other].live_count > 0 { line[..count].has(u32(other)) }
@@ -37,13 +36,14 @@ fn sort_by_start(edit frames: [u32], layouts: [Layout]) {
 
   for root in reverse 0..frames.size / 2 {
     invariant are_frames(frames, layouts) and is_permutation(frames, old frames)
+
+    // The tree is built from its leaves up, and ends with the latest frame at its root.
     invariant is_tree(frames, root, frames.size, layouts)
 
     sift_down(edit frames, root, frames.size, layouts)
   }
 
   for end in reverse 0..frames.size {
-    invariant are_frames(frames, layouts) and is_permutation(frames, old frames)
     invariant is_tree(frames, 0, end, layouts) and is_settled(frames, end, layouts)
 
     prove every at in 0..=end {
@@ -69,9 +69,6 @@ fn sift_down(edit frames: [u32], root: Size, end: Size, layouts: [Layout]) {
 
   var at = root
   while 2 * at + 1 < end {
-    invariant root <= at <= end and are_frames(frames, layouts)
-    invariant is_permutation(frames, old frames)
-    invariant if is_settled(old frames, end, layouts) { is_settled(frames, end, layouts) }
     invariant every below in 1..end {
       parent = (below - 1) / 2
       if parent >= root and parent != at {
@@ -85,7 +82,6 @@ fn sift_down(edit frames: [u32], root: Size, end: Size, layouts: [Layout]) {
       }
     }
 
-    invariant at == root or (at - 1) / 2 >= root
     decreases end - at
 
     var child = 2 * at + 1

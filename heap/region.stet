@@ -389,7 +389,6 @@ pub fn Region.record_all(edit self, edit records: Records, freed_at: Place) {
   proof held_frames_are_mapped(self)
   count = line_up(edit @free_frames[@free_count..], @layouts)
   @record_line(@free_frames[@free_count..@free_count + count], edit records, freed_at)
-  proof same_blocks_below(self, old self, page_limit * page_size)
 }
 
 fn Region.record_line(self, frames: [u32], edit records: Records, freed_at: Place) {

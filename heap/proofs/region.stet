@@ -139,11 +139,6 @@ pub proof fn blocks_are_listed(region: Region, end: Int) {
   if end > 0 { blocks_are_listed(region, end - 1) }
 }
 
-proof fn same_blocks_below(region: Region, other: Region, end: Int) {
-  require every address: Int { region.extent_at(address) == other.extent_at(address) }
-  claim region.blocks_below(end) == other.blocks_below(end)
-}
-
 pub spec fn Region.is_start(self, address: Int) -> Bool {
   @extent_at(address) is some(block) and block.start == address
 }
@@ -166,9 +161,6 @@ proof fn nothing_is_skipped(region: Region, frames: [u32], at: Int, from: Int, t
 
   prove every address in from..to { not region.is_start(address) } by {
     if region.is_start(address) {
-      frame = region.mapped.get(address / page_size) else never
-      prove region.layouts[frame].live_count > 0
-      prove region.layouts[frame].start == address / page_size * page_size
       prove every later in at..frames.size {
         start_at(frames, at, region.layouts) <= start_at(frames, later, region.layouts)
       }
