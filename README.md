@@ -74,6 +74,37 @@ So 1,000 places with a depth of 10 take 488,000 bytes, and 16 pages add 8,192. T
 
 demo/main.stet is a longer example, with a stale pointer in a linked list and a leak that fills the heap. Build and run it with `stet build demo/main.stet -o tmp/demo && tmp/demo`.
 
+## Running it again
+
+Blocks that a program leaves behind would pile up from run to run. Report them, and then call `clear`, and the next run has as much room as on a new heap.
+
+```stet
+import club/onceheap { OnceHeap }
+
+// The child's program, whose line 9 leaks.
+fn run(edit heap: OnceHeap) {
+  heap.set_place(9)
+  for _ in 0..100 { _ = heap.allocate(100, :short) }
+}
+
+fn main() {
+  var heap = OnceHeap.new(16, place_count: 100, depth: 4)
+
+  // Without the clear, the sixth run would be out of memory. With it, each prints a line like
+  // run 1: line 9 left 100 blocks on 3 pages
+  for number in 1..=10 {
+    run(edit heap) catch e { Console.print("Oops: {e}") }
+    for row in heap.report() {
+      Console.print("run {number}: line {row.place} left {row.blocks} blocks on {row.pages} pages")
+    }
+
+    heap.clear()
+  }
+}
+```
+
+A clear gives no addresses back, so each run gets new ones, and a reference from an earlier run fails as `:dead`. It keeps the records too. Its blocks are freed lowest address first, at the current place, so the highest `depth` of them are remembered there, and push out that place's older records. To tell them from the program's own frees, set aside a place for clearing, and set it first.
+
 ## Calls
 
 | Call | What it does |
@@ -81,6 +112,7 @@ demo/main.stet is a longer example, with a stale pointer in a linked list and a 
 | `OnceHeap.new(page_count, place_count = 1, depth = 0)` | Makes a heap, which can't be copied. It takes all of its memory at once, and stops the program if the machine hasn't that much, if `page_count` isn't from 1 to 2^32 - 1, if `place_count` isn't from 1 to 65,536, or if `depth` is negative. |
 | `allocate(size, lifetime)` | Returns the address of `size` zero bytes, aligned to 16. The size can be from 0 to the whole region. The lifetime is your guess: `:short`, `:medium` or `:long`. |
 | `free(address)` | Frees the block that starts there. |
+| `clear()` | Frees every live block, lowest address first, at the current place. It then recycles every page, open or not, and sets the place to 0. It never fails, and takes no memory. |
 | `read(address, offset, edit out)`, `write(address, offset, bytes)` | Copies bytes out or in. |
 | `load_byte`, `load_int`, `store_byte`, `store_int` | The same for one byte, or a little-endian 64-bit number at any offset. |
 | `is_live(address)`, `size_of(address)` | Asks about a block. |
@@ -96,13 +128,13 @@ An access's address picks the block, and may point anywhere in it. Its offset ca
 
 | Failure | When |
 |-|-|
-| `:dead(address)` | The block there was freed. A second `free` gets this too, and so does an address that the heap skipped, such as the unused end of a full page. |
+| `:dead(address)` | The block there was freed. A second `free` gets this too, and so does an address that the heap skipped, such as the unused end of a page that filled up or was cleared. |
 | `:unissued(address)` | The address is below 0x1000, as null is, or the heap hasn't reached it yet. |
 | `:out_of_bounds(overrun)` | The access doesn't fit in the size that the block was allocated with. |
 | `:not_block_start(address)` | `free` was given an address in the middle of a block. |
 | `:negative_size(size)` | `allocate` was asked for less than nothing. |
 | `:out_of_memory` | Live blocks are holding the pages that the new block needs, or it's larger than the whole region. |
-| `:out_of_addresses` | The heap has been through 2^63 bytes of addresses. It never starts again. |
+| `:out_of_addresses` | The heap has been through 2^63 bytes of addresses. It never starts again, even after a clear. |
 | `:no_such_place(place)` | `set_place` was given a number below 0, or `place_count` or more. |
 
 ## How it works
@@ -128,37 +160,41 @@ bench/main.stet times a 256 MiB region. Build and run it with `stet build bench/
 | Allocating and freeing a small block, with 100,000 records | 75 ns |
 | Describing a forgotten block, with as many | 800 ns |
 | The list and the report together, for each live block | 16 ns |
+| A clear, for each of the region's pages, in use or not | 5 to 40 ns |
+| A clear with a depth of 100, for each of 8,000,000 live blocks | 20 ns |
 
-Records are found by hashing, and the list and the report make one pass over the region's pages, so none of them slows down with the heap's age.
+Records are found by hashing, and the list, the report and a clear go by the region's pages and not by addresses, so none of them slows down with the heap's age.
 
 ## What's proved, and what's tested
 
 Proved, for a heap of any size and any series of calls:
 - **No address is issued twice.** Two blocks never share even one address, whatever is done between their allocations.
-- **A freed block stays dead.** `free` makes all of its block's addresses dead, and no later call brings one back. Every read, write, load, store, `size_of` or `free` through one fails as `:dead`.
+- **A freed block stays dead.** `free` makes all of its block's addresses dead, as `clear` does for every block, and no later call brings one back. Every read, write, load, store, `size_of` or `free` through one fails as `:dead`.
 - **A live block is left alone.** It keeps its address, size and place until it's freed. It starts as zeros, and a write or a store changes just the bytes that it names. A read or a load returns what's there.
 - **An access can't leave its block.** It succeeds exactly when its address is live and its bytes are within the block's size. `free` succeeds exactly when it's given a live block's start. Otherwise each gives the failure in the table above, with the right address, offset and sizes in it.
 - **A closed page with no live block is recycled at once.** Between calls, no page whose addresses are all dead has real bytes, and a page is only open while it has room for another block.
 - **The table keeps nothing for a recycled page.** Each of its parts maps a page that's in use, so `table_parts()` is never more than `pages_in_use()`.
-- **A block is only refused for cause.** `:out_of_memory` means that it needs more new pages than live blocks have left over, and `:out_of_addresses` that its pages would reach 2^63. A page with a live block is filled slot by slot, and isn't closed until it's full.
+- **A block is only refused for cause.** `:out_of_memory` means that it needs more new pages than live blocks have left over, and `:out_of_addresses` that its pages would reach 2^63. A page with a live block is filled slot by slot, and isn't closed until it's full, or a clear frees its blocks.
 - **Addresses increase.** A block on a new page is above all the earlier ones, and any block is above the earlier ones of its size and lifetime. Each is a multiple of 16, and none is 0.
-- **A description is true.** A live block is described with its start, its size and the place that was current when it was allocated. The answer is `:never_given` exactly when an access would fail as `:unissued`. A dead one is only described as freed from a record, and only a successful `free` makes a record, of just the block that it freed.
-- **Each place's last frees are remembered.** From any of its addresses, a freed block is described with its start, size and both places until `depth` more blocks have been freed at the same place, whatever else is done. From then on it has no record.
+- **A description is true.** A live block is described with its start, its size and the place that was current when it was allocated. The answer is `:never_given` exactly when an access would fail as `:unissued`. A dead one is only described as freed from a record, and only a successful `free` or a `clear` makes records, of just the blocks that it freed.
+- **Each place's last frees are remembered.** From any of its addresses, a freed block is described with its start, size and both places until `depth` more blocks have been freed at the same place, whatever else is done. From then on it has no record. A clear counts as a free of each live block, lowest address first, at the place that was current.
+- **A clear leaves nothing behind.** After it no block is live, no page is in use or open, the table has no parts, and `live_blocks`, `live_bytes` and the place are 0. The page count, the count of places and the depth are as they were. The next block can have any size up to the whole region, unless the addresses have run out.
 - **Places and records break none of these rules,** which are proved for any count of places and any depth. `set_place` accepts just the heap's places, and changes nothing but the current one.
 - **A call that's refused changes nothing.**
-- Allocating, freeing, describing and the accesses always end. They can't panic, apart from the two sums below. In a native build, they never call the system's allocator.
+- Allocating, freeing, clearing, describing and the accesses always end. They can't panic, apart from the two sums below. In a native build, they never call the system's allocator.
 
 The claims are on the type and its calls in onceheap.stet and explain.stet, in words that terms.stet defines. proved.stet has those about several calls. The proofs go down through the page table, the records and the region to the real bytes, and none of them runs in your program. Your own release does prove some of them again, which takes about half a minute the first time.
 
-A program that says `must not panic` can't use this package, though one that says `must only panic explicitly` can. Your own `claim never panics` can cover the accesses, but not `allocate` or `free`.
+A program that says `must not panic` can't use this package, though one that says `must only panic explicitly` can. Your own `claim never panics` can cover the accesses and `clear`, but not `allocate` or `free`.
 
 Only tested, mostly against a plain version that remembers every block (tests/model.tests):
 - That blocks of different lifetimes never share a page.
 - That each block gets the smallest slot that holds it, and that a full page is at least half data if its blocks have 8 bytes or more.
 - That an empty open page keeps its bytes until they're needed, and which failure you get if both memory and addresses have run out.
 - The list and the report.
+- That a whole run on a cleared heap is given and refused just the blocks that it would be on a new one.
 - That the same calls give exactly the same addresses, contents, failures and recycling with places and records as without.
-- `live_blocks` and `live_bytes`. Their sums are checked for overflow at run time.
+- `live_blocks` and `live_bytes`, other than straight after a clear. Their sums are checked for overflow at run time.
 - The exact value of `table_parts()`, the failures' messages, the descriptions' sentences, and `hex()`.
 
-test/aging.stet also sends 16 GiB of blocks through a 4 MiB region, in the built code, and test/explaining.stet checks a million records and a million live blocks at 65,536 places. Speed and the sizes of the bookkeeping, places and records are only measured.
+test/aging.stet also sends 16 GiB of blocks through a 4 MiB region, in the built code, test/explaining.stet checks a million records and a million live blocks at 65,536 places, and test/clearing.stet clears 16 million blocks from a full heap. Speed and the sizes of the bookkeeping, places and records are only measured.
