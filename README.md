@@ -175,13 +175,15 @@ Proved, for a heap of any size and any series of calls:
 - **A closed page with no live block is recycled at once.** Between calls, no page whose addresses are all dead has real bytes, and a page is only open while it has room for another block.
 - **The table keeps nothing for a recycled page.** Each of its parts maps a page that's in use, so `table_parts()` is never more than `pages_in_use()`.
 - **A block is only refused for cause.** `:out_of_memory` means that it needs more new pages than live blocks have left over, and `:out_of_addresses` that its pages would reach 2^63. A page with a live block is filled slot by slot, and isn't closed until it's full, or a clear frees its blocks.
-- **Addresses increase.** A block on a new page is above all the earlier ones, and any block is above the earlier ones of its size and lifetime. Each is a multiple of 16, and none is 0.
-- **A description is true.** A live block is described with its start, its size and the place that was current when it was allocated. The answer is `:never_given` exactly when an access would fail as `:unissued`. A dead one is only described as freed from a record, and only a successful `free` or a `clear` makes records, of just the blocks that it freed.
+- **Addresses increase for each size and lifetime.** A block on a new page is also above all earlier blocks, but any other may be below one of another size or lifetime. Each block's address is a multiple of 16, and none is 0.
+- **A description is true.** A live block is described with its start, its size and the place that was current when it was allocated. The answer is `:never_given` exactly when an access would fail as `:unissued`. An address is only described as freed if `free` or `clear` did free its block.
 - **Each place's last frees are remembered.** From any of its addresses, a freed block is described with its start, size and both places until `depth` more blocks have been freed at the same place, whatever else is done. From then on it has no record. A clear counts as a free of each live block, lowest address first, at the place that was current.
-- **A clear leaves nothing behind.** After it no block is live, no page is in use or open, the table has no parts, and `live_blocks`, `live_bytes` and the place are 0. The page count, the count of places and the depth are as they were. The next block can have any size up to the whole region, unless the addresses have run out.
+- **A clear leaves no block and no page.** After it no block is live, no page is in use or open, the table has no parts, and `live_blocks`, `live_bytes` and the place are 0. The page count, the count of places and the depth are as they were. The next block can have any size up to the whole region, unless the addresses have run out.
 - **Places and records break none of these rules,** which are proved for any count of places and any depth. `set_place` accepts just the heap's places, and changes nothing but the current one.
 - **A call that's refused changes nothing.**
-- Allocating, freeing, clearing, describing and the accesses always end. They can't panic, apart from the two sums below. In a native build, they never call the system's allocator.
+- **Allocating, freeing, clearing, describing and the accesses always end.** They can't panic, apart from the overflow checks on `live_blocks` and `live_bytes` in `allocate` and `free`. In a native build, they never call the system's allocator.
+
+These rules go by the address that a call is given, and not by where it came from. If you add to an address until it leaves its block, or give it to another heap, it may be some other live block's, and then it's accepted.
 
 The claims are on the type and its calls in onceheap.stet and explain.stet, in words that terms.stet defines. proved.stet has those about several calls. The proofs go down through the page table, the records and the region to the real bytes, and none of them runs in your program. Your own release does prove some of them again, which takes about half a minute the first time.
 
@@ -194,7 +196,7 @@ Only tested, mostly against a plain version that remembers every block (tests/mo
 - The list and the report.
 - That a whole run on a cleared heap is given and refused just the blocks that it would be on a new one.
 - That the same calls give exactly the same addresses, contents, failures and recycling with places and records as without.
-- `live_blocks` and `live_bytes`, other than straight after a clear. Their sums are checked for overflow at run time.
+- `live_blocks` and `live_bytes`, other than straight after a clear.
 - The exact value of `table_parts()`, the failures' messages, the descriptions' sentences, and `hex()`.
 
 test/aging.stet also sends 16 GiB of blocks through a 4 MiB region, in the built code, test/explaining.stet checks a million records and a million live blocks at 65,536 places, and test/clearing.stet clears 16 million blocks from a full heap. Speed and the sizes of the bookkeeping, places and records are only measured.
