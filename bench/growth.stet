@@ -1,0 +1,60 @@
+// Makes a heap, uses it, and prints how many KiB the resident memory grew by after it was made.
+//
+// Keep this a plain program. One that starts tasks or other programs allocates in another way,
+// which hides some of the growth.
+import io
+import onceheap { OnceHeap, page_size }
+
+type Work = page_blocks | free_everywhere | two_runs
+
+fn fill(edit heap: OnceHeap, size: Int) {
+  for _ in 0..heap.page_count * page_size / size { _ = heap.allocate(size, :short) }
+  if heap.pages_in_use() != heap.page_count { panic("the heap isn't full") }
+}
+
+fn free_everywhere(edit heap: OnceHeap, depth: Int) {
+  for _ in 0..depth {
+    for place in 0..heap.place_count {
+      heap.set_place(place)
+      heap.free(heap.allocate(16, :short))
+    }
+  }
+}
+
+fn Work.run(self, edit heap: OnceHeap, depth: Int) {
+  match self {
+    :page_blocks => fill(edit heap, page_size)
+    :free_everywhere => free_everywhere(edit heap, depth)
+    :two_runs => {
+      for _ in 0..2 {
+        heap.set_place(9)
+        fill(edit heap, 16)
+        heap.clear()
+      }
+    }
+  }
+}
+
+fn resident_kib() -> Int {
+  for line in io.read_text("/proc/self/smaps_rollup").lines() {
+    if line.words().list() is ["Rss:", number, "kB"] { return number_in(number) }
+  }
+
+  panic("the system didn't give the resident memory")
+}
+
+fn number_in(text: Str) -> Int { text.to_int() else panic("{text} isn't a number") }
+
+fn main() {
+  [pages, places, depth, name] = Env.args() else panic("give PAGES PLACES DEPTH WORK")
+  work = Work.from_name(name) else panic("there's no such work")
+
+  var heap = OnceHeap.new(number_in(pages), number_in(places), number_in(depth))
+  made = resident_kib()
+  work.run(edit heap, number_in(depth))
+  used = resident_kib()
+
+  // Using the heap here also keeps its memory from being given back before that reading.
+  if heap.describe(0x1000) is :never_given(_) { panic("the heap wasn't used") }
+  Console.print("{used - made}")
+}

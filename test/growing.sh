@@ -1,0 +1,27 @@
+#!/bin/sh
+# Checks that the built program's resident memory stays where it was once its heap has been made.
+set -eu
+
+if [ ! -r /proc/self/smaps_rollup ]; then
+  echo "resident memory is only measured on Linux" > "$SKIP_FILE"
+  exit 0
+fi
+
+stet build bench/growth.stet --quiet -o tmp/growth
+status=0
+
+# Each heap gets a process of its own, since memory that an earlier one had used would be resident.
+check() {
+  growth=$(tmp/growth "$@")
+  if [ "$growth" -ge 256 ]; then
+    echo "$1 pages, $2 places, depth $3: $4 grew by $growth KiB"
+    status=1
+  fi
+}
+
+check 65536 1 0 page_blocks
+check 16 65536 1 free_everywhere
+check 16 65536 10 free_everywhere
+check 4096 100 4 two_runs
+
+exit $status
