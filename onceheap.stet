@@ -465,6 +465,7 @@ pub fn OnceHeap.store_int(edit self, address: Address, offset: Int, value: Int) 
 // Whether the address belongs to a block that hasn't been freed.
 pub fn OnceHeap.is_live(self, address: Address) -> Bool {
   claim result == (@block_at(Int(address)) is not none)
+  claim never allocates
   claim never panics
   claim terminates
 
@@ -481,6 +482,7 @@ pub fn OnceHeap.size_of(self, address: Address) -> Int fails AccessError {
   }
 
   claim if fails error { @explains_absence(error, address) }
+  claim never allocates
   claim never panics
   claim terminates
 
@@ -490,6 +492,7 @@ pub fn OnceHeap.size_of(self, address: Address) -> Int fails AccessError {
 // How many of the heap's pages have real bytes behind them now.
 pub fn OnceHeap.pages_in_use(self) -> Int {
   claim result == @table.mapped.size()
+  claim never allocates
 
   @page_count - @region.free_count
 }
@@ -497,6 +500,7 @@ pub fn OnceHeap.pages_in_use(self) -> Int {
 // How many parts the page table has now. It's never more than pages_in_use.
 pub fn OnceHeap.table_parts(self) -> Int {
   claim 0 <= result <= @pages_in_use() <= @page_count
+  claim never allocates
 
   @table.leaves_in_use
 }

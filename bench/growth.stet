@@ -5,7 +5,7 @@
 import io
 import onceheap { OnceHeap, page_size }
 
-type Work = page_blocks | free_everywhere | two_runs
+type Work = page_blocks | free_everywhere | two_runs | everything
 
 fn fill(edit heap: OnceHeap, size: Int) {
   for _ in 0..heap.page_count * page_size / size { _ = heap.allocate(size, :short) }
@@ -21,6 +21,27 @@ fn free_everywhere(edit heap: OnceHeap, depth: Int) {
   }
 }
 
+// Reaches every byte of the region, every slot, every place and every record, and as many parts of
+// the table as there can be. It takes no memory of its own.
+fn use_everything(edit heap: OnceHeap, depth: Int) {
+  var bytes = [u8(1); page_size]
+  for _ in 0..heap.page_count {
+    // Passing over some addresses gives each page its own part of the table.
+    for _ in 0..15 { heap.free(heap.allocate(page_size, :short)) }
+    block = heap.allocate(page_size, :long)
+    heap.write(block, 0, bytes)
+    heap.read(block, 0, edit bytes)
+  }
+
+  if heap.table_parts() != heap.page_count { panic("the table isn't full") }
+  heap.clear()
+  free_everywhere(edit heap, depth + 1)
+  heap.clear()
+  heap.set_place(heap.place_count - 1)
+  fill(edit heap, 16)
+  heap.clear()
+}
+
 fn Work.run(self, edit heap: OnceHeap, depth: Int) {
   match self {
     :page_blocks => fill(edit heap, page_size)
@@ -32,6 +53,7 @@ fn Work.run(self, edit heap: OnceHeap, depth: Int) {
         heap.clear()
       }
     }
+    :everything => use_everything(edit heap, depth)
   }
 }
 

@@ -24,4 +24,17 @@ check 16 65536 1 free_everywhere
 check 16 65536 10 free_everywhere
 check 4096 100 4 two_runs
 
+# How a list gets its memory depends on its size, so these go from the smallest heap to one where
+# even 4 bytes for each page would be over the limit.
+for pages in 1 30 1000 5000 20000; do
+  for places in 1 2 1000 65536; do
+    for depth in 0 1 10; do
+      check $pages $places $depth everything
+    done
+  done
+done
+
+check 16 1 1000000 everything
+check 100000 65536 1 everything
+
 exit $status
