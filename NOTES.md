@@ -15,7 +15,7 @@ None.
 9. The last blocks freed at each place, up to the depth, are always described as freed. Only a further free at that place drops a record. A clear counts as a free of each live block, lowest address first, at the place that was current.
 10. Places and records never change what the other calls do. The addresses, contents, failures and recycling are the same, whether a block is remembered or forgotten.
 11. Describing, the list and the report change nothing, work on a full heap, and don't slow down with its age.
-12. All memory for places and records is taken when the heap is made. A heap with one place and a depth of 0 takes none.
+12. Once a heap is made, using it takes no more of the machine's memory. In a native build, its region, bookkeeping, places and records are all resident by then. The list and the report are the caller's own memory. A heap with one place and a depth of 0 takes none for places and records.
 13. After a clear, no block is live, no page is in use and the current place is 0. Clearing never fails, takes no memory, and doesn't slow down with the heap's age.
 14. A run has just as much room on a cleared heap as on a new one, whatever the earlier runs did. The one exception is that rule 1 outranks this: a clear gives no addresses back, so a heap that has been through 2^63 bytes of them still fails with `:out_of_addresses`.
 

@@ -109,7 +109,7 @@ A clear gives no addresses back, so each run gets new ones, and a reference from
 
 | Call | What it does |
 |-|-|
-| `OnceHeap.new(page_count, place_count = 1, depth = 0)` | Makes a heap, which can't be copied. It takes all of its memory at once, and stops the program if the machine hasn't that much, if `page_count` isn't from 1 to 2^32 - 1, if `place_count` isn't from 1 to 65,536, or if `depth` is negative. |
+| `OnceHeap.new(page_count, place_count = 1, depth = 0)` | Makes a heap, which can't be copied. It takes all of its memory at once (in a native build, as below), and stops the program if the machine hasn't that much, if `page_count` isn't from 1 to 2^32 - 1, if `place_count` isn't from 1 to 65,536, or if `depth` is negative. |
 | `allocate(size, lifetime)` | Returns the address of `size` zero bytes, aligned to 16. The size can be from 0 to the whole region. The lifetime is your guess: `:short`, `:medium` or `:long`. |
 | `free(address)` | Frees the block that starts there. |
 | `clear()` | Frees every live block, lowest address first, at the current place. It then recycles every page, open or not, and sets the place to 0. It never fails, and takes no memory. |
@@ -142,6 +142,8 @@ An access's address picks the block, and may point anywhere in it. Its offset ca
 Blocks of up to 2,048 bytes are grouped by size and lifetime. Each group fills one *open* page at a time, in order, and the page *closes* with its last slot. A larger block gets a run of pages to itself. Each new page is above all the earlier ones, and a two-level table maps it to any free part of the region.
 
 When a closed page's last block is freed, that call recycles its bytes, and prunes its part of the table if that's now empty. Bookkeeping is set aside at the start, and is about 9% on top of the region, whatever the heap's age. Places and records are extra, as above.
+
+`new` writes to the region and to all of that, so the system has to supply the memory there and then, and using the heap takes no more. The list and the report are your program's own memory. This is only promised for a native build. In JavaScript or WebAssembly, the engine decides when memory is real, so a program may still grow after `new`.
 
 A slot is never reused, so **one live block holds its whole page.** That's what the lifetime is for: a `:long` block doesn't land among `:short` ones and hold their page.
 
@@ -197,6 +199,7 @@ Only tested, mostly against a plain version that remembers every block (tests/mo
 - That a whole run on a cleared heap is given and refused just the blocks that it would be on a new one.
 - That the same calls give exactly the same addresses, contents, failures and recycling with places and records as without.
 - `live_blocks` and `live_bytes`, other than straight after a clear.
+- That a heap's memory is all real once it's made. test/growing.sh checks, on Linux, that resident memory rises by less than 256 KiB while heaps of many shapes are used to the full.
 - The exact value of `table_parts()`, the failures' messages, the descriptions' sentences, and `hex()`.
 
 test/aging.stet also sends 16 GiB of blocks through a 4 MiB region, in the built code, test/explaining.stet checks a million records and a million live blocks at 65,536 places, and test/clearing.stet clears 16 million blocks from a full heap. Speed and the sizes of the bookkeeping, places and records are only measured.

@@ -4,6 +4,7 @@
 // mapped. The upper level is a hash table and not a tree, because page numbers only grow: a tree
 // would get deeper as the heap aged, and each old page would hold on to a whole branch.
 import ./addresses { Page, page_limit }
+import ./memory { resident_list }
 
 part proofs/page_table
 
@@ -63,7 +64,7 @@ pub fn PageTable.new(frame_count: FrameCount) -> PageTable {
   leaves = List.filled_by(frame_count, index => spare_leaf(index, frame_count))
 
   PageTable {
-    buckets: List.filled(1 << bucket_bits, nothing),
+    buckets: resident_list(1 << bucket_bits, nothing),
     hash_shift: 64 - bucket_bits,
     leaves,
     first_spare: 0,

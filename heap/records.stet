@@ -4,6 +4,7 @@
 // A hash table finds a record from any of its addresses, in the same time however many records
 // there are. The key is the record's span, which is the smallest aligned run of 2^n addresses that
 // holds its block. An address is in just one run of each length, so there are few keys to try.
+import ./memory { resident_list }
 import ./places { PlaceCount }
 
 part proofs/records
@@ -19,8 +20,7 @@ pub data Record { start: Int, size: Int, end: Int, made_at: u16, freed_at: u16 }
 
 pub fn Record.has(self, address: Int) -> Bool { @start <= address < @end }
 
-// It has no addresses, so it's never found. It isn't all zeros, since the system would then put off
-// finding the memory for a list of them until they were used.
+// It has no addresses, so it's never found.
 const blank = Record { start: -1, size: 0, end: -1, made_at: 0, freed_at: 0 }
 
 // Marks an empty bucket or the end of a chain.
@@ -90,10 +90,10 @@ pub fn Records.new(place_count: PlaceCount, depth: Depth) -> Records {
   count = place_count * depth
   Records {
     depth,
-    rings: List.filled(count, blank),
-    oldest: List.filled(if depth > 0 { place_count } else { 0 }, 0),
-    buckets: List.filled(count, nothing),
-    next: List.filled(count, nothing),
+    rings: resident_list(count, blank),
+    oldest: resident_list(if depth > 0 { place_count } else { 0 }, 0),
+    buckets: resident_list(count, nothing),
+    next: resident_list(count, nothing),
     links: proof_only(unlinked(count)),
   }
 }

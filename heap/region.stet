@@ -5,6 +5,7 @@ import ./addresses { page_limit }
 import ./groups {
   Group, alignment, group_count, is_slot, max_padding, max_small_size, page_size, slot_size_of,
 }
+import ./memory { resident_list }
 import ./page_table { FrameCount }
 import ./places { Place }
 import ./records { Record, Records }
@@ -162,10 +163,10 @@ pub fn Region.new(frame_count: FrameCount, has_places: Bool) -> Region {
 
   unused = Layout { start: 0, slot_size: 0, reciprocal: 0, live_count: 0, group: 0 }
   Region {
-    pages: List.filled(frame_count, [u8(0); page_size]),
-    layouts: List.filled(frame_count, unused),
-    marks: List.filled(frame_count, [u8(0); max_slots]),
-    places: List.filled(if has_places { frame_count } else { 0 }, [u16(0); max_slots]),
+    pages: resident_list(frame_count, [u8(0); page_size]),
+    layouts: resident_list(frame_count, unused),
+    marks: resident_list(frame_count, [u8(0); max_slots]),
+    places: resident_list(if has_places { frame_count } else { 0 }, [u16(0); max_slots]),
     has_places,
     free_frames: List.filled_by(frame_count, index => u32(frame_count - 1 - index)),
     free_count: frame_count,
