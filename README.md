@@ -199,7 +199,7 @@ Only tested, mostly against a plain version that remembers every block (tests/mo
 - That a whole run on a cleared heap is given and refused just the blocks that it would be on a new one.
 - That the same calls give exactly the same addresses, contents, failures and recycling with places and records as without.
 - `live_blocks` and `live_bytes`, other than straight after a clear.
-- That a heap's memory is all real once it's made. test/growing.sh checks, on Linux, that resident memory rises by less than 256 KiB while heaps of many shapes are used to the full.
+- That a heap's memory is all real once it's made. test/growing.sh checks, on Linux, that resident memory rises by less than 256 KiB while heaps of many shapes are used to the full. It also checks the whole size of four heaps.
 - The exact value of `table_parts()`, the failures' messages, the descriptions' sentences, and `hex()`.
 
-test/aging.stet also sends 16 GiB of blocks through a 4 MiB region, in the built code, test/explaining.stet checks a million records and a million live blocks at 65,536 places, and test/clearing.stet clears 16 million blocks from a full heap. Speed and the sizes of the bookkeeping, places and records are only measured.
+test/aging.stet also sends 16 GiB of blocks through a 4 MiB region, in the built code, test/explaining.stet checks a million records and a million live blocks at 65,536 places, and test/clearing.stet clears 16 million blocks from a full heap. Speed and the separate sizes of the bookkeeping, places and records are only measured.

@@ -1,4 +1,5 @@
-// Makes a heap, uses it, and prints how many KiB the resident memory grew by after it was made.
+// Makes a heap and uses it. It prints how many KiB the resident memory grew by after the heap was
+// made, and then how many in all.
 //
 // Keep this a plain program. One that starts tasks or other programs allocates in another way,
 // which hides some of the growth.
@@ -71,6 +72,7 @@ fn main() {
   [pages, places, depth, name] = Env.args() else panic("give PAGES PLACES DEPTH WORK")
   work = Work.from_name(name) else panic("there's no such work")
 
+  before = resident_kib()
   var heap = OnceHeap.new(number_in(pages), number_in(places), number_in(depth))
   made = resident_kib()
   work.run(edit heap, number_in(depth))
@@ -78,5 +80,5 @@ fn main() {
 
   // Using the heap here also keeps its memory from being given back before that reading.
   if heap.describe(0x1000) is :never_given(_) { panic("the heap wasn't used") }
-  Console.print("{used - made}")
+  Console.print("{used - made} {used - before}")
 }

@@ -10,19 +10,27 @@ fi
 stet build bench/growth.stet --quiet -o tmp/growth
 status=0
 
+# Takes PAGES PLACES DEPTH WORK, and optionally how many KiB the used heap should take.
 # Each heap gets a process of its own, since memory that an earlier one had used would be resident.
 check() {
-  growth=$(tmp/growth "$@")
+  figures=$(tmp/growth "$1" "$2" "$3" "$4")
+  growth=${figures% *}
+  size=${figures#* }
   if [ "$growth" -ge 256 ]; then
     echo "$1 pages, $2 places, depth $3: $4 grew by $growth KiB"
     status=1
   fi
+
+  if [ $# -eq 5 ] && [ "$size" -ge $(($5 + 256)) ]; then
+    echo "$1 pages, $2 places, depth $3: $4 took $size KiB, and not $5"
+    status=1
+  fi
 }
 
-check 65536 1 0 page_blocks
-check 16 65536 1 free_everywhere
-check 16 65536 10 free_everywhere
-check 4096 100 4 two_runs
+check 65536 1 0 page_blocks 285988
+check 16 65536 1 free_everywhere 3704
+check 16 65536 10 free_everywhere 31352
+check 4096 100 4 two_runs 19968
 
 # How a list gets its memory depends on its size, so these go from the smallest heap to one where
 # even 4 bytes for each page would be over the limit.
