@@ -81,6 +81,9 @@ Blocks that a program leaves behind would pile up from run to run. Report them, 
 ```stet
 import club/onceheap { OnceHeap }
 
+// Lines are numbered from 1, so this place is no line of the child's program.
+const clearing_place = 0
+
 // The child's program, whose line 9 leaks.
 fn run(edit heap: OnceHeap) {
   heap.set_place(9)
@@ -98,12 +101,13 @@ fn main() {
       Console.print("run {number}: line {row.place} left {row.blocks} blocks on {row.pages} pages")
     }
 
+    heap.set_place(clearing_place)  // Otherwise the child's last line gets the blame.
     heap.clear()
   }
 }
 ```
 
-A clear gives no addresses back, so each run gets new ones, and a reference from an earlier run fails as `:dead`. It keeps the records too. Its blocks are freed lowest address first, at the current place, so the highest `depth` of them are remembered there, and push out that place's older records. To tell them from the program's own frees, set aside a place for clearing, and set it first.
+A clear gives no addresses back, so each run gets new ones, and a reference from an earlier run fails as `:dead`. It keeps the records too. Its blocks are freed lowest address first, at the current place, so the highest `depth` of them are remembered there, and push out that place's older records. To tell them from the program's own frees, set aside a place for clearing, and set it first, as the example does.
 
 ## Calls
 
@@ -202,4 +206,4 @@ Only tested, mostly against a plain version that remembers every block (tests/mo
 - That a heap's memory is all real once it's made. test/growing.sh checks, on Linux, that resident memory rises by less than 256 KiB while heaps of many shapes are used to the full. It also checks the whole size of four heaps.
 - The exact value of `table_parts()`, the failures' messages, the descriptions' sentences, and `hex()`.
 
-test/aging.stet also sends 16 GiB of blocks through a 4 MiB region, in the built code, test/explaining.stet checks a million records and a million live blocks at 65,536 places, and test/clearing.stet clears 16 million blocks from a full heap. Speed and the separate sizes of the bookkeeping, places and records are only measured.
+test/readme.sh runs the clearing example as it's shown above, and checks that it blames no line for a clear's frees. test/aging.stet sends 16 GiB of blocks through a 4 MiB region, in the built code, test/explaining.stet checks a million records and a million live blocks at 65,536 places, and test/clearing.stet clears 16 million blocks from a full heap. Speed and the separate sizes of the bookkeeping, places and records are only measured.

@@ -133,6 +133,19 @@ test "the highest blocks are the ones remembered, and a large one counts once" {
   expect heap.describe(pages[4]) == freed(pages[4], page_size, 1, 1)
 }
 
+test "a clear at a place of its own leaves the program's frees as they were" {
+  var heap = OnceHeap.new(16, 100, 4)
+  heap.set_place(3)
+  expect heap.allocate(8, :short) == 0x1000
+  heap.set_place(9)
+  heap.free(0x1000)
+  for _ in 0..100 { _ = heap.allocate(100, :short) }
+  heap.set_place(0)
+  heap.clear()
+  expect heap.describe(0x4bd0) == freed(0x4bd0, 100, 9, 0)
+  expect heap.describe(0x1000) == freed(0x1000, 8, 3, 9)
+}
+
 test "a clear that has no block to free drops no record" {
   var heap = OnceHeap.new(1, 1, 1)
   block = heap.allocate(8, :short)
