@@ -109,6 +109,8 @@ fn main() {
 
 A clear gives no addresses back, so each run gets new ones, and a reference from an earlier run fails as `:dead`. It keeps the records too. Its blocks are freed lowest address first, at the current place, so the highest `depth` of them are remembered there, and push out that place's older records. To tell them from the program's own frees, set aside a place for clearing, and set it first, as the example does.
 
+The heap goes by the address alone, so a stray one may not fail in the same way on every run. Just below a run's first block, it's `:unissued` on the first run. After a clear it's `:dead`, and may be described as an earlier run's block, with nothing to say that it's from another run. An offset that leaves its block is `:out_of_bounds` on every run, so pass an index as the offset.
+
 ## Calls
 
 | Call | What it does |

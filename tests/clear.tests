@@ -81,6 +81,22 @@ test "the last run's addresses stay dead, with the unused end of its open page" 
   expect heap.describe(stale) == :no_record(stale)
 }
 
+test "a stray address below a run's first block is the last run's, but an offset stays its own" {
+  var heap = OnceHeap.new(16, 100, 4)
+  heap.set_place(3)
+  expect heap.allocate(4096, :short) == 0x1000
+  expect heap.load_int(0xff8, 0) fails :unissued(0xff8)
+  expect heap.load_int(0x1000, -8) fails :out_of_bounds(_)
+  heap.set_place(0)
+  heap.clear()
+
+  heap.set_place(3)
+  expect heap.allocate(4096, :short) == 0x2000
+  expect heap.load_int(0x1ff8, 0) fails :dead(0x1ff8)
+  expect heap.describe(0x1ff8) == freed(0x1000, 4096, 3, 0)
+  expect heap.load_int(0x2000, -8) fails :out_of_bounds(_)
+}
+
 test "a clear frees at the current place, and keeps the heap's places and depth" {
   var heap = OnceHeap.new(16, 10, 2)
   heap.set_place(5)
