@@ -7,17 +7,13 @@ None.
 1. No address is issued twice.
 2. Any access to a freed block is refused, in the same way, however much later it comes.
 3. A live block's address never changes, and its contents change only when that block is written to.
-4. A closed page with no live blocks is recycled immediately.
-5. The page table keeps nothing for recycled pages, so bookkeeping doesn't grow with the heap's age.
+4. A closed page with no live blocks is recycled immediately, and the page table keeps nothing for it.
+5. A heap costs no more as it's used or as it ages. It takes all of its memory when it's made, and in a native build that's all resident by then. None of it is for places and records if there's one place and a depth of 0. The list and the report are the caller's own memory. They, describing and clearing all work on a full heap, and don't slow down with its age.
 6. A block that the region could hold is refused for want of memory only if live blocks are holding the pages that it needs. A page with a live block isn't closed until it's full, or a clear frees its blocks.
-7. A call that's refused changes nothing.
-8. A description never gives a wrong block, size or place, however often the real bytes have been reused.
-9. The last blocks freed at each place, up to the depth, are always described as freed. Only a further free at that place drops a record. A clear counts as a free of each live block, lowest address first, at the place that was current.
-10. Places and records never change what the other calls do. The addresses, contents, failures and recycling are the same, whether a block is remembered or forgotten.
-11. Describing, the list and the report change nothing, work on a full heap, and don't slow down with its age.
-12. Once a heap is made, using it takes no more of the machine's memory. In a native build, its region, bookkeeping, places and records are all resident by then. The list and the report are the caller's own memory. A heap with one place and a depth of 0 takes none for places and records.
-13. After a clear, no block is live, no page is in use and the current place is 0. Clearing never fails, takes no memory, and doesn't slow down with the heap's age.
-14. A run has just as much room on a cleared heap as on a new one, whatever the earlier runs did. The one exception is that rule 1 outranks this: a clear gives no addresses back, so a heap that has been through 2^63 bytes of them still fails with `:out_of_addresses`.
+7. A call that's refused changes nothing, and nor do describing, the list and the report.
+8. A description never gives a wrong block, size or place, however often the real bytes have been reused. The last blocks freed at each place, up to the depth, are always described as freed, since only a further free at that place drops a record.
+9. Places and records have no effect on addresses, contents, failures or recycling.
+10. A clear never fails. It frees each live block, lowest address first, at the current place, and leaves no page in use and the place at 0. The next run has just as much room as on a new heap, except that rule 1 outranks this: a clear gives no addresses back, so a heap that has been through 2^63 bytes of them still fails with `:out_of_addresses`.
 
 ## Other rules
 - Addresses increase by page and within a group, so a block can be below an earlier block of another group, as in 0x1000, 0x2000, 0x1010.
