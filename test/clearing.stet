@@ -2,13 +2,10 @@
 // checks that the next run has all of the room each time.
 import onceheap { Address, FreedBlock, OnceHeap, page_size }
 import random
+import ./helpers/check { check }
 
 const page_count = 65_536
 const depth = 100_000
-
-fn check(holds: Bool, problem: Str) {
-  if not holds { panic("{problem}") }
-}
 
 // There have to be at least `depth` live blocks, so that the highest of them take every record.
 fn clear_and_check(edit heap: OnceHeap) {

@@ -2,14 +2,11 @@
 // region has been used many times over.
 import onceheap { Address, FreedBlock, LiveBlock, OnceHeap, ReportRow }
 import random
+import ./helpers/check { check }
 
 const page_count = 4096
 const place_count = 65_536
 const depth = 16
-
-fn check(holds: Bool, problem: Str) {
-  if not holds { panic("{problem}") }
-}
 
 // Makes a block somewhere and frees it, at each place in turn.
 fn free_everywhere(edit heap: OnceHeap, edit rng: random.Rng) -> List<FreedBlock> {

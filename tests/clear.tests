@@ -1,5 +1,6 @@
 // Clearing the heap between runs, as a user of the package sees it.
-import onceheap { Address, Description, FreedBlock, OnceHeap, ReportRow, page_size }
+import onceheap { Address, OnceHeap, page_size }
+import ./helpers { freed, row }
 
 // Allocates short-lived blocks until one is refused for want of memory, and returns how many fit.
 fn OnceHeap.fill_with(edit self, size: Int) -> Int {
@@ -13,10 +14,6 @@ fn OnceHeap.fill_with(edit self, size: Int) -> Int {
 fn OnceHeap.expect_empty(self) {
   expect (@live_blocks, @live_bytes, @pages_in_use(), @table_parts()) == (0, 0, 0, 0)
   expect @list().is_empty() and @report().is_empty() and @place == 0
-}
-
-fn freed(start: Address, size: Int, made_at: Int, freed_at: Int) -> Description {
-  :freed(FreedBlock { start, size, made_at, freed_at })
 }
 
 test "a clear leaves no block and no page, and so does a second" {
@@ -107,7 +104,7 @@ test "a clear frees at the current place, and keeps the heap's places and depth"
   expect blocks.all(block => heap.describe(block) == freed(block, 40, 5, 9))
 
   fresh = heap.allocate(24, :short)
-  expect heap.report() == [ReportRow { place: 0, blocks: 1, bytes: 24, pages: 1 }]
+  expect heap.report() == [row(0, 1, 24, 1)]
   expect heap.set_place(10) fails :no_such_place(10)
   heap.set_place(9)
   heap.free(fresh)
@@ -176,7 +173,7 @@ test "a program that leaks can be run again and again, and is only blamed for it
   for _ in 0..10_000 {
     heap.set_place(9)
     for _ in 0..100 { _ = heap.allocate(100, :short) }
-    expect heap.report() == [ReportRow { place: 9, blocks: 100, bytes: 10_000, pages: 3 }]
+    expect heap.report() == [row(9, 100, 10_000, 3)]
     heap.clear()
   }
 }
