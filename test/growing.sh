@@ -7,7 +7,7 @@ if [ ! -r /proc/self/smaps_rollup ]; then
   exit 0
 fi
 
-stet build bench/growth.stet --quiet -o tmp/growth
+stet build tests/programs/growth.stet --quiet -o tmp/growth
 status=0
 
 # Takes PAGES PLACES DEPTH WORK, and optionally how many KiB the used heap should take.
@@ -27,6 +27,15 @@ check() {
   fi
 }
 
+# These four sizes keep growth from being cured by making a heap larger. They were measured on
+# x86-64 Linux, with 4 KiB pages. Each is under 50 KiB more than its heap asks for, which is
+# - 4,096 bytes for each page, about 372 for its bookkeeping, and 512 if there's more than one place
+# - 48 bytes for each record, and 8 for each place if the depth is above 0.
+#
+# If one fails, run tmp/growth with that line's first four words, here and at the last commit that
+# passed. Its second figure is the size. If that's only larger here, the heap has gained a field or
+# a list, or makes one in another way (see heap/memory.stet), so mend that. If it's larger at both,
+# the toolchain or the machine has changed, so put in the earlier commit's figure, and say so.
 check 65536 1 0 page_blocks 285988
 check 16 65536 1 free_everywhere 3704
 check 16 65536 10 free_everywhere 31352

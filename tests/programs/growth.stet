@@ -1,5 +1,5 @@
-// Makes a heap and uses it. It prints how many KiB the resident memory grew by after the heap was
-// made, and then how many in all.
+// Makes a heap and uses it, for test/growing.sh. It prints how many KiB the resident memory grew by
+// after the heap was made, and then how many in all.
 //
 // Keep this a plain program. One that starts tasks or other programs allocates in another way,
 // which hides some of the growth.
