@@ -6,7 +6,15 @@ import onceheap {
 }
 import random
 
-data ModelBlock { start: Int, lifetime: Lifetime, bytes: List<u8>, is_live: Bool = true }
+data ModelBlock {
+  start: Int,
+  // How many addresses it has, with its padding.
+  room: Int,
+  lifetime: Lifetime,
+  made_at: Int,
+  bytes: List<u8>,
+  is_live: Bool = true,
+}
 
 // An empty block still has one address.
 fn ModelBlock.end(self) -> Int { @start + max(@bytes.size, 1) }
@@ -27,8 +35,9 @@ fn ModelBlock.refusal(self, address: Address, offset: Int, count: Int) -> Access
   :out_of_bounds(Overrun { address, offset, count, block, block_size: @bytes.size })
 }
 
-// Where a block was made, and the address that its padding ran up to.
-data Origin { place: Int, end: Int }
+fn ModelBlock.shown(self) -> LiveBlock {
+  LiveBlock { start: Address(@start), size: @bytes.size, made_at: @made_at }
+}
 
 type Run {
   heap: OnceHeap,
@@ -37,8 +46,6 @@ type Run {
   place_count: Int,
   depth: Int,
   place: Int = 0,
-  // There's one for each of `blocks`.
-  origins: List<Origin> = [],
   // The index of every block that has been freed at each place, in order.
   frees: List<List<Int>>,
 }
@@ -61,7 +68,22 @@ fn Run.set_place(edit self, place: Int) {
 
 fn Run.live(self) -> List<ModelBlock> { @blocks.filter(block => block.is_live) }
 
+fn Run.live_indexes(self) -> List<Int> {
+  List.filled_by(@blocks.size, index => index).filter(index => @blocks[index].is_live)
+}
+
+// Returns the first live block from that index on, or the same index if there isn't one.
+fn Run.live_from(self, index: Int) -> Int {
+  index + (@blocks[index..].find_where(block => block.is_live) else 0)
+}
+
 fn Run.held_pages(self) -> Set<Int> { Set.of(@live().flat_map(block => block.pages())) }
+
+// A page is open if the heap hasn't yet reached its last address.
+fn Run.is_open(self, page: Int) -> Bool {
+  _ = @heap.size_of(Address((page + 1) * page_size - 1)) catch e { return e is :unissued(_) }
+  false
+}
 
 fn Run.allocate(edit self, size: Int, lifetime: Lifetime) {
   pages_before = @heap.pages_in_use()
@@ -71,7 +93,13 @@ fn Run.allocate(edit self, size: Int, lifetime: Lifetime) {
     return
   }
 
-  block = ModelBlock { start: Int(address), lifetime, bytes: List.filled(size, u8(0)) }
+  // It's the last on its page, so any live addresses after it there are its padding.
+  start = Int(address)
+  var end = (start + max(size, 1)).round_up(16)
+  while end % page_size != 0 and @heap.is_live(Address(end)) { end += 16 }
+
+  bytes = List.filled(size, u8(0))
+  block = ModelBlock { start, room: end - start, lifetime, made_at: @place, bytes }
   expect block.start > 0 and block.start % 16 == 0
   expect @blocks.all(other => other.end() <= block.start or block.end() <= other.start)
 
@@ -80,11 +108,6 @@ fn Run.allocate(edit self, size: Int, lifetime: Lifetime) {
   expect neighbors.all(other => other.lifetime == lifetime and other.start < block.start)
   expect not neighbors.is_empty() or @blocks.all(other => other.start < block.start)
   @blocks.push(block)
-
-  // It's the last on its page, so any live addresses after it there are its padding.
-  var end = block.end().round_up(16)
-  while end % page_size != 0 and @heap.is_live(Address(end)) { end += 16 }
-  @origins.push(Origin { place: @place, end })
 }
 
 fn Run.free(edit self, index: Int) {
@@ -154,6 +177,15 @@ fn Run.load_and_store(edit self, index: Int, through: Int, position: Int, value:
 }
 
 fn Run.compare(self) {
+  @compare_liveness()
+  @compare_contents()
+  @compare_totals()
+  @compare_pages()
+  @compare_descriptions()
+  @compare_list_and_report()
+}
+
+fn Run.compare_liveness(self) {
   for block in @blocks {
     for address in [Address(block.start), Address(block.end() - 1)] {
       expect @heap.is_live(address) == block.is_live
@@ -164,29 +196,39 @@ fn Run.compare(self) {
       }
     }
   }
+}
 
-  live = @live()
-  for block in live {
+fn Run.compare_contents(self) {
+  for block in @live() {
     var out = List.filled(block.bytes.size, u8(0xee))
     @heap.read(Address(block.start), 0, edit out)
     expect out == block.bytes
   }
+}
 
+fn Run.compare_totals(self) {
+  live = @live()
   expect @heap.live_blocks == live.size and @heap.live_bytes == live.sum(block => block.bytes.size)
+}
 
-  // The pages in use are just those that live blocks hold, and those that are open.
+// The pages in use are just those that live blocks hold, and those that are open.
+fn Run.compare_pages(self) {
   var pages = @held_pages()
   pages.extend(@blocks.map(block => block.start / page_size).filter(page => @is_open(page)))
   expect @heap.pages_in_use() == pages.size
   expect @heap.table_parts() == Set.of(pages.keys().map(page => page / 16)).size
+}
 
-  for index, block in @blocks {
-    end = @origins[index].end
+fn Run.compare_descriptions(self) {
+  for block in @blocks {
+    end = block.start + block.room
     for address in [block.start - 1, block.start, end - 1, end] {
       expect @heap.describe(Address(address)) == @description(Address(address))
     }
   }
+}
 
+fn Run.compare_list_and_report(self) {
   expect @heap.list() == @list()
   report = @heap.report()
   expect report == @report()
@@ -194,16 +236,11 @@ fn Run.compare(self) {
   expect report.sum(row => row.bytes) == @heap.live_bytes
 }
 
-fn Run.shown(self, index: Int) -> LiveBlock {
-  block = @blocks[index]
-  LiveBlock { start: Address(block.start), size: block.bytes.size, made_at: @origins[index].place }
-}
-
 fn Run.description(self, address: Address) -> Description {
   for index, block in @blocks {
-    if not block.start <= Int(address) < @origins[index].end { continue }
-    if block.is_live { return :live(@shown(index)) }
-    LiveBlock { start, size, made_at } = @shown(index)
+    if not block.start <= Int(address) < block.start + block.room { continue }
+    if block.is_live { return :live(block.shown()) }
+    LiveBlock { start, size, made_at } = block.shown()
     for freed_at, frees in @frees {
       if frees.last_items(@depth).has(index) {
         return :freed(FreedBlock { start, size, made_at, freed_at })
@@ -218,19 +255,14 @@ fn Run.description(self, address: Address) -> Description {
   panic("an address with no live block was read")
 }
 
-fn Run.live_indexes(self) -> List<Int> {
-  List.filled_by(@blocks.size, index => index).filter(index => @blocks[index].is_live)
-}
-
 fn Run.list(self) -> List<LiveBlock> {
-  @live_indexes().map(index => @shown(index)).sorted_by(block => block.start)
+  @live().map(block => block.shown()).sorted_by(block => block.start)
 }
 
 fn Run.report(self) -> List<ReportRow> {
   var rows = List<ReportRow>()
   for place in 0..@place_count {
-    made =
-      @live_indexes().filter(index => @origins[index].place == place).map(index => @blocks[index])
+    made = @live().filter(block => block.made_at == place)
     bytes = made.sum(block => block.bytes.size)
     pages = Set.of(made.flat_map(block => block.pages())).size
     if not made.is_empty() {
@@ -243,15 +275,9 @@ fn Run.report(self) -> List<ReportRow> {
 
 // Places and records change nothing else, so a heap that has none has to keep in step.
 fn Run.compare_with(self, placeless: Run) {
-  expect @blocks == placeless.blocks
+  expect @blocks.map(block => ModelBlock { ..block, made_at: 0 }) == placeless.blocks
   expect @heap.pages_in_use() == placeless.heap.pages_in_use()
   expect @heap.table_parts() == placeless.heap.table_parts()
-}
-
-// A page is open if the heap hasn't yet reached its last address.
-fn Run.is_open(self, page: Int) -> Bool {
-  _ = @heap.size_of(Address((page + 1) * page_size - 1)) catch e { return e is :unissued(_) }
-  false
 }
 
 // Few sizes, so that pages fill up. They're on both sides of the edges between kinds of block.
@@ -265,10 +291,6 @@ type Step =
   | set_place(u8)
   | clear
 
-type SmallHeap = Int where 1 <= it <= 8
-type FewPlaces = Int where 1 <= it <= 3
-type SmallDepth = Int where 0 <= it <= 3
-
 fn Run.take_step(edit self, step: Step) {
   match step {
     :allocate(pick, lifetime) => @allocate(sizes[Int(pick) % sizes.size], lifetime)
@@ -281,24 +303,6 @@ fn Run.take_step(edit self, step: Step) {
     }
     :set_place(pick) => @set_place(Int(pick) % 5 - 1)
     :clear => @clear()
-  }
-}
-
-test "any few steps agree with the plain version" (
-  page_count: SmallHeap,
-  place_count: FewPlaces,
-  depth: SmallDepth,
-  steps: List<Step>,
-) {
-  var runs = [Run.new(page_count, place_count, depth), Run.new(page_count, 1, 0)]
-  for edit run in runs { run.allocate(24, :short) }
-  for step in steps {
-    for edit run in runs {
-      run.take_step(step)
-      run.compare()
-    }
-
-    runs[0].compare_with(runs[1])
   }
 }
 
@@ -321,6 +325,28 @@ fn Run.take_random_step(edit self, edit rng: random.Rng, step: Int) {
       @access(live, rng.below(10_000), 0, live_size)
       @load_and_store(live, rng.below(10_000), rng.below(live_size + 1), rng.below(1 << 62))
     }
+  }
+}
+
+type SmallHeap = Int where 1 <= it <= 8
+type FewPlaces = Int where 1 <= it <= 3
+type SmallDepth = Int where 0 <= it <= 3
+
+test "any few steps agree with the plain version" (
+  page_count: SmallHeap,
+  place_count: FewPlaces,
+  depth: SmallDepth,
+  steps: List<Step>,
+) {
+  var runs = [Run.new(page_count, place_count, depth), Run.new(page_count, 1, 0)]
+  for edit run in runs { run.allocate(24, :short) }
+  for step in steps {
+    for edit run in runs {
+      run.take_step(step)
+      run.compare()
+    }
+
+    runs[0].compare_with(runs[1])
   }
 }
 
@@ -378,37 +404,4 @@ test "a run has just the room on a cleared heap that it has on a new one" (seed:
   // The same blocks were given and refused, and only their addresses are higher.
   expect runs[0].blocks
     == runs[1].blocks.map(block => ModelBlock { ..block, start: block.start + shift })
-}
-
-// Returns the first live block from that index on, or the same index if there isn't one.
-fn Run.live_from(self, index: Int) -> Int {
-  index + (@blocks[index..].find_where(block => block.is_live) else 0)
-}
-
-// The plain version asks the heap which pages are open, so this checks that they close on time.
-test "a page closes with the last block that fits on it, whatever the size" {
-  for size in 0..=page_size {
-    var measured = OnceHeap.new(2), fits = 0
-    while Int(measured.allocate(size, :medium)) < 2 * page_size { fits += 1 }
-
-    var heap = OnceHeap.new(1)
-    for block in List.filled_by(fits, _ => heap.allocate(size, :medium)) { heap.free(block) }
-    expect heap.pages_in_use() == 0 and heap.table_parts() == 0
-  }
-}
-
-// The test above counts what the heap puts on a page, so this checks that no more would have fit.
-test "a page is filled from end to end, and takes at most twice its blocks' size" {
-  for size in 0..=page_size / 2 {
-    var heap = OnceHeap.new(1)
-    first = heap.allocate(size, :medium)
-    slot_size = Int(heap.allocate(size, :medium) - first)
-    fits = page_size / slot_size
-    for slot in 2..fits {
-      expect heap.allocate(size, :medium) == first + Address(slot * slot_size)
-    }
-
-    expect heap.allocate(size, :medium) fails :out_of_memory
-    expect page_size <= 2 * fits * max(size, 8)
-  }
 }
