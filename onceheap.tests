@@ -50,6 +50,20 @@ test "an empty block has an address of its own" {
   expect not heap.is_live(first) and heap.size_of(second) == 0
 }
 
+test "an access of no bytes is checked like any other" {
+  var heap = OnceHeap.new(1), out = List<u8>()
+  expect heap.allocate(0, :short) == 0x1000
+  expect heap.read(0x1000, 0, edit out) succeeds
+  expect heap.write(0x1000, 0, "") succeeds
+  overrun = Overrun { address: 0x1000, offset: 1, count: 0, block: 0x1000, block_size: 0 }
+  expect heap.read(0x1000, 1, edit out) fails :out_of_bounds(overrun)
+  expect heap.free(0x100f) fails :not_block_start(0x100f)
+
+  heap.free(0x1000)
+  expect heap.read(0x1000, 0, edit out) fails :dead(0x1000)
+  expect heap.write(0x1000, 0, "") fails :dead(0x1000)
+}
+
 test "an address that was never issued is refused" {
   var heap = OnceHeap.new(1)
   _ = heap.allocate(16, :short)

@@ -1,6 +1,6 @@
 // Clearing the heap between runs, as a user of the package sees it.
 import onceheap { Address, OnceHeap, page_size }
-import ./helpers { freed, row }
+import ./helpers { freed, listed, row }
 
 // Allocates short-lived blocks until one is refused for want of memory, and returns how many fit.
 fn OnceHeap.fill_with(edit self, size: Int) -> Int {
@@ -144,6 +144,47 @@ test "the highest blocks are the ones remembered, and a large one counts once" {
   }
 
   expect heap.describe(pages[4]) == freed(pages[4], page_size, 1, 1)
+}
+
+test "the largest small blocks and the smallest large ones are reported and cleared together" {
+  var heap = OnceHeap.new(4, 10, 4)
+  heap.set_place(1)
+  expect [2048, 2049, 2048, 2049].map(size => heap.allocate(size, :short))
+    == [0x1000, 0x2000, 0x1800, 0x3000]
+  expect heap.report() == [row(1, 4, 8194, 3)]
+
+  heap.set_place(2)
+  heap.clear()
+  expect heap.describe(0x17ff) == freed(0x1000, 2048, 1, 2)
+  expect heap.describe(0x1fff) == freed(0x1800, 2048, 1, 2)
+  expect heap.describe(0x2fff) == freed(0x2000, 2049, 1, 2)
+  expect heap.describe(0x3fff) == freed(0x3000, 2049, 1, 2)
+  expect heap.describe(0x4000) == :never_given(0x4000)
+}
+
+// The large block's two frames lie on either side of the small blocks' frame.
+test "the list, the report and a clear find the same blocks, and pass over an empty open page" {
+  var heap = OnceHeap.new(5, 10, 3)
+  heap.set_place(1)
+  expect heap.allocate(4096, :short) == 0x1000
+  expect heap.allocate(16, :long) == 0x2000
+  expect heap.allocate(4096, :short) == 0x3000
+  heap.free(0x1000)
+  heap.free(0x3000)
+  expect heap.allocate(5000, :short) == 0x4000
+  expect heap.allocate(40, :short) == 0x6000
+  heap.free(0x6000)
+  expect heap.allocate(16, :long) == 0x2010
+  expect heap.list() == [listed(0x2000, 16, 1), listed(0x2010, 16, 1), listed(0x4000, 5000, 1)]
+  expect heap.report() == [row(1, 3, 5032, 3)] and heap.pages_in_use() == 4
+
+  heap.set_place(9)
+  heap.clear()
+  expect heap.describe(0x2000) == freed(0x2000, 16, 1, 9)
+  expect heap.describe(0x2010) == freed(0x2010, 16, 1, 9)
+  expect heap.describe(0x5fff) == freed(0x4000, 5000, 1, 9)
+  expect heap.describe(0x6000) == freed(0x6000, 40, 1, 1)
+  expect heap.allocate(20_480, :short) == 0x7000
 }
 
 test "a clear at a place of its own leaves the program's frees as they were" {

@@ -106,6 +106,17 @@ test "a recycled page's blocks have their records, and its unused end has none" 
   expect heap.describe(0x1ff0) == :no_record(0x1ff0)
 }
 
+test "giving up an empty open page keeps its block's record, and makes its unused end dead" {
+  var heap = OnceHeap.new(1, 10, 2)
+  expect heap.allocate_at(3, 8) == 0x1000
+  heap.free_at(4, 0x1000)
+  expect heap.describe(0x1010) == :never_given(0x1010)
+
+  expect heap.allocate(100, :long) == 0x2000
+  expect heap.describe(0x1000) == freed(0x1000, 8, 3, 4)
+  expect heap.describe(0x1010) == :no_record(0x1010)
+}
+
 test "a free that's refused drops no record" {
   var heap = OnceHeap.new(1, 1, 1)
   stale = heap.allocate(32, :short)
@@ -201,4 +212,12 @@ test "each answer can be printed as a sentence" {
 
   expect "{heap.describe(0)}" == "address 0x0 has never been given to a block"
   expect "{onceheap.PlaceError.no_such_place(10)}" == "the heap has no place 10"
+}
+
+test "a negative address is printed as its 64 bits" {
+  heap = OnceHeap.new(1)
+  message = "{heap.load_byte(-1, 0)}" catch e { "{e}" }
+  expect message == "address 0xffffffffffffffff has never been given to a block"
+  expect "{heap.describe(Address(Int.min_value()))}"
+    == "address 0x8000000000000000 has never been given to a block"
 }
