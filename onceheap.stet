@@ -13,7 +13,7 @@ import ./heap/places
 import ./heap/records { Records, max_records }
 import ./heap/region { Block, Region }
 
-part explain, terms, proofs/onceheap
+part explain, failures, lemmas, terms, proofs/onceheap
 
 pub const page_size = groups.page_size
 
@@ -34,54 +34,6 @@ pub type Lifetime = groups.Lifetime
 // A virtual address. Convert with Int(address) and Address(number). Any number is safe to try, but
 // an address only means something to the heap that issued it. No block is ever at 0.
 pub type Address = distinct Int
-
-pub type AllocationError = negative_size(Int) | out_of_memory | out_of_addresses
-
-AllocationError is Shown {
-  fn text(self) -> Text {
-    match self {
-      :negative_size(size) => "a block can't have {size} bytes"
-      :out_of_memory => "the heap doesn't have enough free pages for that block"
-      :out_of_addresses => "the heap has used up its addresses"
-    }
-  }
-}
-
-pub type AccessError =
-  // No block is at that address, and none ever will be. A freed block's addresses always give this.
-  | dead(Address)
-  // The address is null, or the heap hasn't reached it yet.
-  | unissued(Address)
-  // `free` was given an address inside a live block, and not the block's own.
-  | not_block_start(Address)
-  | out_of_bounds(Overrun)
-
-// An access to `count` bytes at `offset` from `address`, which didn't fit in that live block.
-pub data Overrun { address: Address, offset: Int, count: Int, block: Address, block_size: Int }
-
-AccessError is Shown {
-  fn text(self) -> Text {
-    match self {
-      :dead(address) => "address {address.hex()} is dead: whatever was there has been freed"
-      :unissued(address) => "address {address.hex()} has never been given to a block"
-      :not_block_start(address) => "address {address.hex()} isn't the start of its block"
-      :out_of_bounds(Overrun { address, offset, count, block, block_size }) => {
-        "can't reach {count.with_noun("byte", "bytes")} at offset {offset} from {address.hex()}: "
-          + "the block at {block.hex()} has {block_size.with_noun("byte", "bytes")}"
-      }
-    }
-  }
-}
-
-pub type PlaceError = no_such_place(Int)
-
-PlaceError is Shown {
-  fn text(self) -> Text {
-    match self {
-      :no_such_place(place) => "the heap has no place {place}"
-    }
-  }
-}
 
 // Writes the address as in "0x1f30". The last three digits are its place in its page.
 pub fn Address.hex(self) -> Text { "0x{u64.wrap(Int(self)).hex(1)}" }
@@ -154,39 +106,6 @@ pub unique type OnceHeap {
 
   // Its contents only change by a write or a store, and those say just which bytes they change.
   claim every pub method except [write, store_byte, store_int] { @kept_contents(old self) }
-
-// A page whose addresses are all dead has no real bytes. That's true of every heap that a caller
-// can see, so the page was recycled by the call that freed its last block, or that closed it.
-pub proof fn dead_page_is_recycled(heap: OnceHeap, page: Int) {
-  require every address in page * page_size..(page + 1) * page_size {
-    heap.is_spent(address) and heap.block_at(address) is none
-  }
-
-  claim not heap.has_frame(page)
-
-  if heap.region.is_held(page) { region.held_page_has_block(heap.region, page) }
-}
-
-// The blocks that a clear frees are just the live ones, each once and lowest address first.
-pub proof fn blocks_are_live_and_in_order(heap: OnceHeap) {
-  spec blocks = heap.blocks()
-
-  claim every block in blocks { heap.block_at(block.start) == block }
-  claim every address: Int {
-    if heap.block_at(address) is some(block) { blocks.has(block) }
-  }
-
-  claim every later in 0..blocks.size {
-    every at in 0..later { blocks[at].start < blocks[later].start }
-  }
-
-  region.blocks_are_listed(heap.region, addresses.page_limit * page_size)
-  prove every address: Int {
-    if heap.block_at(address) is some(block) { blocks.has(block) }
-  } by {
-    if heap.block_at(address) is some(block) { prove heap.block_at(block.start) == block }
-  }
-}
 
 // Makes a heap with page_count * page_size bytes for blocks, which remembers the last `depth`
 // blocks that were freed at each of its places. It takes all of its memory now.
