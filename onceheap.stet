@@ -3,6 +3,13 @@
 //
 // Blocks get virtual addresses, which a page table maps onto a fixed region of bytes. When a page's
 // last block is freed, its bytes are used for a new page, and its addresses stay dead.
+//
+// This file has the heap and its calls, each with its claims. The package also offers
+// - `describe`, `list` and `report`, in explain.stet
+// - the failures and their messages, in failures.stet
+// - the words that the claims use, in terms.stet, and two lemmas, in lemmas.stet.
+//
+// The calls' helpers are in private/, and the structures that a heap is made of are in heap/.
 
 pub module
 
@@ -13,7 +20,8 @@ import ./heap/places
 import ./heap/records { Records, max_records }
 import ./heap/region { Block, Region }
 
-part explain, failures, lemmas, terms, proofs/onceheap
+part explain, failures, lemmas, terms
+part private/allocating, private/freeing, private/idle_pages, private/lookup, proofs/onceheap
 
 pub const page_size = groups.page_size
 
@@ -428,315 +436,4 @@ pub fn OnceHeap.table_parts(self) -> Int {
 fn OnceHeap.add_to_totals(edit self, blocks: Int, bytes: Int) {
   @live_blocks += blocks
   @live_bytes += bytes
-}
-
-inline fn OnceHeap.allocate_small(edit self, size: SmallSize, lifetime: Lifetime) -> Int {
-  claim if succeeds {
-    result == (old @space).floor(group_of(size, lifetime))
-      and @is_past(result, size, lifetime)
-      and result % alignment == 0
-  }
-
-  claim if fails error {
-    (old self).is_short_of(error, (old self).pages_needed(size, lifetime))
-  }
-
-  claim if succeeds { @gained(old self, result, size) } else { identical(self, old self) }
-  claim if succeeds { @filled_in_order(old self, result, size, lifetime) }
-  claim if succeeds {
-    @space.next_page == old @space.next_page + (old self).pages_needed(size, lifetime)
-  }
-
-  claim @moved_on(old self)
-
-  group = group_of(size, lifetime)
-  if @space.open_page(group) is none { @open_page(group) }
-  spec opened = self
-  start = @space.take_slot(group)
-  @region.add_block(@open_frames[group], start, size, @place)
-
-  // The other groups are on other pages, so the new block changes nothing for them.
-  prove every other in 0..group_count {
-    other == group or @next_shared_slot(other) == opened.next_shared_slot(other)
-  }
-
-  start
-}
-
-// A large block's pages are consecutive, but its frames needn't be, so any free ones will do.
-fn OnceHeap.allocate_large(edit self, size: Int) -> Int {
-  proved require size > max_small_size
-  claim if succeeds { result == old @space.next_page * page_size }
-  claim if succeeds {
-    @space.next_page == old @space.next_page + size.ceil_div(page_size)
-  }
-
-  claim if fails error { (old self).is_short_of(error, size.ceil_div(page_size)) }
-  claim if succeeds { @gained(old self, result, size) } else { identical(self, old self) }
-  claim @moved_on(old self) and @kept_shared_slots(old self, none)
-
-  pages = size.ceil_div(page_size)
-  @make_room(pages)
-  spec before = self
-  first = @space.take_pages(pages)
-  start = first * page_size
-  spec extent = Extent { start, size, end: start + pages * page_size, made_at: @place }
-  for page in first..first + pages {
-    invariant are_in_step(@table, @region, @page_count)
-    invariant @region.free_count == before.region.free_count - (page - first)
-    invariant every other: Int {
-      if first <= other < page {
-        @region.is_held(other)
-      } else {
-        is_page_same(@region, before.region, other)
-      }
-    }
-
-    invariant every address: Int {
-      is_done = start <= address < page * page_size
-      @region.extent_at(address) == if is_done { extent } else { before.region.extent_at(address) }
-    }
-
-    invariant every address: Int { @region.byte_at(address) == before.region.byte_at(address) }
-
-    @table.map(page, @region.take_for_large_block(start, size, @place, proof_only(page)))
-  }
-
-  // Each earlier block ends on an earlier page, so the new one has overwritten no part of it.
-  prove every address: Int {
-    if before.region.extent_at(address) is some(block) { block.end <= start }
-  } by {
-    if before.region.extent_at(address) is some(block) {
-      prove before.region.extent_at(block.end - 1) == block
-    }
-  }
-
-  start
-}
-
-fn OnceHeap.open_page(edit self, group: Group) {
-  proved require @space.open_page(group) is none
-  claim if succeeds { @space.floor(group) == (old @space).floor(group) }
-  claim if succeeds { @space.next_page == old @space.next_page + 1 }
-  claim if fails error { (old self).is_short_of(error, 1) }
-  claim if succeeds { @space.open_page(group) is not none } else { identical(self, old self) }
-  claim @has_same_blocks(old self) and @moved_on(old self) and @kept_shared_slots(old self, none)
-
-  @make_room(1)
-  page = @space.open(group)
-  @open_frames[group] = @region.take_for_group(group, page * page_size)
-  @table.map(page, @open_frames[group])
-}
-
-// Makes sure that there are addresses and frames for that many new pages, or changes nothing.
-fn OnceHeap.make_room(edit self, pages: Int) {
-  claim @space.next_page == old @space.next_page
-  claim if fails error { (old self).is_short_of(error, pages) }
-  claim if succeeds {
-    pages <= @region.free_count and pages <= @space.pages_left()
-  } else {
-    identical(self, old self)
-  }
-
-  claim @has_same_blocks(old self) and @moved_on(old self) and @opened_nothing(old self)
-  claim @kept_shared_slots(old self, none)
-
-  proof other_pages_are_idle(self)
-  shortfall = pages - @region.free_count
-  if shortfall > 0 and shortfall > @idle_page_count() { fail AllocationError.out_of_memory }
-  if pages > @space.pages_left() { fail AllocationError.out_of_addresses }
-  if shortfall > 0 { @recycle_idle_pages() }
-}
-
-// A page is idle if it's open and has no live block. It keeps its frame while there are others to
-// spare, so that a block which comes and goes in a loop doesn't cost a new page each time.
-fn OnceHeap.idle_page(self, group: Group) -> Page? {
-  claim result == if is_idle(@space, @region, group) { @space.open_page(group) } else { none }
-
-  page = try @space.open_page(group)
-  if @region.is_empty(@open_frames[group]) { page } else { none }
-}
-
-fn OnceHeap.idle_page_count(self) -> Int {
-  claim result == idle_count(@space, @region, group_count)
-
-  var count = 0
-  for group in 0..group_count {
-    invariant count == idle_count(@space, @region, group)
-
-    count += Int(@idle_page(group) is not none)
-  }
-
-  count
-}
-
-fn OnceHeap.recycle_idle_pages(edit self) {
-  spec before = old self
-
-  claim @region.free_count
-    == before.region.free_count + idle_count(before.space, before.region, group_count)
-  claim @space.next_page == before.space.next_page
-  claim @has_same_blocks(before) and @moved_on(before) and @opened_nothing(before)
-  claim @kept_shared_slots(before, none)
-
-  for group in 0..group_count {
-    invariant @region.free_count
-      == before.region.free_count + idle_count(before.space, before.region, group)
-    invariant @space.next_page == before.space.next_page
-    invariant @has_same_blocks(before) and @moved_on(before) and @opened_nothing(before)
-    invariant @kept_shared_slots(before, none)
-    invariant every later in group..group_count {
-      is_idle(@space, @region, later) == is_idle(before.space, before.region, later)
-    }
-
-    prove idle_count(before.space, before.region, group + 1)
-      == idle_count(before.space, before.region, group) + Int(is_idle(@space, @region, group))
-
-    @recycle_if_idle(group)
-  }
-}
-
-fn OnceHeap.recycle_if_idle(edit self, group: Group) {
-  spec before = old self
-
-  claim @region.free_count
-    == before.region.free_count + Int(is_idle(before.space, before.region, group))
-  claim @space.next_page == before.space.next_page
-  claim @has_same_blocks(before) and @moved_on(before) and @opened_nothing(before)
-  claim @kept_shared_slots(before, none)
-  claim every other in 0..group_count {
-    other == group or is_idle(@space, @region, other) == is_idle(before.space, before.region, other)
-  }
-
-  page = @idle_page(group) else return
-  @space.close(group)
-  recycle(edit @table, edit @region, page)
-}
-
-// This is a path of its own, so that it doesn't slow down `free` for a heap that has no records.
-fn OnceHeap.release_and_record(edit self, block: Block) {
-  proved require @is_found(block, block.start) and @records.depth > 0
-  claim @lost(old self, block.start) and @kept_contents(old self) and identical(@space, old @space)
-  claim @recorded(old self, block.start)
-
-  record = @region.record_of(block, @place)
-  @release(block)
-  @records.add(record)
-}
-
-inline fn OnceHeap.release(edit self, block: Block) {
-  if block.size <= max_small_size { @free_small(block) } else { @free_large(block) }
-}
-
-inline fn OnceHeap.free_small(edit self, block: Block) {
-  proved require @is_found(block, block.start) and block.size <= max_small_size
-  claim @lost(old self, block.start) and @kept_contents(old self) and identical(@space, old @space)
-
-  @region.remove_block(block.frame, block.slot, proof_only(block.start))
-  if not @region.is_empty(block.frame) { return }
-
-  page = block.start / page_size
-  if @space.open_page(@region.group_in(block.frame)) != page {
-    recycle(edit @table, edit @region, page)
-  }
-}
-
-fn OnceHeap.free_large(edit self, block: Block) {
-  proved require @is_found(block, block.start) and block.size > max_small_size
-  claim @lost(old self, block.start) and @kept_contents(old self) and identical(@space, old @space)
-
-  spec extent = @block_at(block.start) else never
-  first = block.start / page_size
-
-  // The loop's pages are just the block's addresses.
-  prove block.start == first * page_size and block.slot == 0
-  prove extent.end == block.start + block.size.ceil_div(page_size) * page_size
-
-  for page in first..first + block.size.ceil_div(page_size) {
-    invariant are_in_step(@table, @region, @page_count)
-    invariant every other: Int {
-      if first <= other < page {
-        not @region.mapped.has(other)
-      } else {
-        is_page_same(@region, old @region, other)
-      }
-    }
-
-    invariant every address: Int {
-      is_done = block.start <= address < page * page_size
-      @region.extent_at(address) == if is_done { none } else { (old @region).extent_at(address) }
-    }
-
-    invariant every address: Int {
-      is_done = block.start <= address < page * page_size
-      @region.byte_at(address) == if is_done { 0 } else { (old @region).byte_at(address) }
-    }
-
-    prove @region.extent_at(page * page_size) == extent
-    frame = @table.unmap(page)
-    @region.remove_block(frame, block.slot, proof_only(page * page_size))
-    @region.recycle(frame, proof_only(page))
-  }
-}
-
-fn recycle(edit table: PageTable, edit region: Region, page: Page) {
-  proved require are_in_step(table, region, region.capacity())
-  proved require region.mapped.has(page) and not region.is_held(page)
-  claim are_in_step(table, region, (old region).capacity()) and region.released(old region, page)
-
-  region.recycle(table.unmap(page), proof_only(page))
-}
-
-inline fn OnceHeap.find_block(self, address: Int) -> Block? {
-  claim if result is some(block) { @is_found(block, address) } else { @block_at(address) is none }
-
-  if address < 0 { return none }
-  @region.block_at(try @table.frame_of(address / page_size), address)
-}
-
-inline fn OnceHeap.live_block(self, address: Address) -> Block {
-  @find_block(Int(address)) else fail @why_no_block(address)
-}
-
-inline fn OnceHeap.check_access(self, address: Address, offset: Int, count: Size) -> Block {
-  claim succeeds == @can_reach(address, offset, count)
-  claim if succeeds { @is_found(result, Int(address)) }
-  claim if fails error { @explains(error, address, offset, count) }
-
-  block = @live_block(address)
-
-  // The offset may be any Int, so it's only compared until it's known to be in range.
-  inside = Int(address) - block.start
-  if -inside <= offset <= block.size - inside - count { return block }
-  overrun = Overrun { address, offset, count, block: Address(block.start), block_size: block.size }
-  fail AccessError.out_of_bounds(overrun)
-}
-
-// Returns the real bytes for as much of a checked access as is on one page. The block has to be the
-// one that was found at that address.
-inline fn OnceHeap.piece(
-  self,
-  block: Block,
-  address: Address,
-  offset: Int,
-  count: Size,
-) -> edit [u8] {
-  target = Int(address) + offset
-  frame = if is_same_page(target, Int(address)) { block.frame } else { @frame_behind(target) }
-  @region.page(frame)[target & (page_size - 1)..].first_items(count)
-}
-
-inline fn is_same_page(a: Int, b: Int) -> Bool {
-  claim if a >= 0 and b >= 0 { result == (a / page_size == b / page_size) }
-
-  (a ^ b) < page_size
-}
-
-fn OnceHeap.frame_behind(self, address: Int) -> u32 {
-  @table.frame_of(address / page_size) else panic("all of a live block's pages are mapped")
-}
-
-// The answer doesn't depend on the table, so it's the same before and after a page is recycled.
-fn OnceHeap.why_no_block(self, address: Address) -> AccessError {
-  if @space.is_unissued(Int(address)) { :unissued(address) } else { :dead(address) }
 }
