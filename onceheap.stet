@@ -43,7 +43,7 @@ pub type Lifetime = groups.Lifetime
 // an address only means something to the heap that issued it. No block is ever at 0.
 pub type Address = distinct Int
 
-// Writes the address as in "0x1f30". The last three digits are its place in its page.
+// Writes the address as in "0x1f30". The last three digits are its offset in its page.
 pub fn Address.hex(self) -> Text { "0x{u64.wrap(Int(self)).hex(1)}" }
 
 // It's unique because a copy would issue the same addresses as the original.
@@ -62,7 +62,7 @@ pub unique type OnceHeap {
   pub readonly live_bytes: Int,
 }
   claim are_in_step(@table, @region, @page_count)
-  claim are_placed(@space, @region, @open_frames)
+  claim are_mapped(@space, @region, @open_frames)
   claim are_whole(@space, @region)
   claim @place < @place_count and @region.has_places == (@place_count > 1)
   claim @records.depth == 0 or @records.ring_count() == @place_count

@@ -16,7 +16,7 @@ const lifetime_count = 3
 const class_count = 23
 pub const group_count = lifetime_count * class_count
 
-// The most bytes that a block can leave unused in its slot. It lets one byte record a block's size.
+// The most bytes that a block can leave unused in its slot. It lets one byte give a block's size.
 pub const max_padding = 254
 
 pub type SmallSize = Int where 0 <= it <= max_small_size

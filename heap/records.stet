@@ -98,7 +98,7 @@ pub fn Records.new(place_count: PlaceCount, depth: Depth) -> Records {
   }
 }
 
-// Puts the record in place of the oldest one that was freed at the same place.
+// Writes the record over the oldest one that was freed at the same place.
 pub fn Records.add(edit self, record: Record) {
   proved require record.freed_at < @ring_count() and 0 <= record.start < record.end
   claim @added(old self, record) and @ring_count() == (old self).ring_count()

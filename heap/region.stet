@@ -1,6 +1,6 @@
-// The fixed region of real bytes, cut into frames of one page each, with a record of which slots in
-// each frame hold a live block. The records are kept apart from the bytes, where no write to a
-// block can reach them.
+// The fixed region of real bytes, cut into frames of one page each, with a mark for each slot that
+// holds a live block. The marks are kept apart from the bytes, where no write to a block can reach
+// them.
 import ./addresses { page_limit }
 import ./groups {
   Group, alignment, group_count, is_slot, max_padding, max_small_size, page_size, slot_size_of,
@@ -25,7 +25,7 @@ const reciprocal_bits = 24
 // `group`.
 data Layout { start: Int, slot_size: Size, reciprocal: u32, live_count: u16, group: u8 }
 
-// A live block, and where its record is.
+// A live block, and where its mark is.
 pub data Block { start: Int, size: Int, frame: u32, slot: Int }
 
 // A live block, as proofs see it. Its addresses are start..end, which takes in any padding.
@@ -263,7 +263,7 @@ fn Region.take_frame(edit self, layout: Layout, page: ProofOnly<Int>) -> u32 {
 pub fn Region.recycle(edit self, frame: u32, page: ProofOnly<Int>) {
   require @is_empty(frame)
   proved require @mapped.get(page) == frame
-  claim @released(old self, page)
+  claim @recycled(old self, page)
 
   @mapped = proof_only(@mapped.without(page))
   @roles = proof_only(@roles.with_item_at(frame, :free(@free_count)))
@@ -272,7 +272,7 @@ pub fn Region.recycle(edit self, frame: u32, page: ProofOnly<Int>) {
 }
 
 // Whether the page's frame has just been freed, and no block has changed.
-pub spec fn Region.released(self, before: Region, page: Int) -> Bool {
+pub spec fn Region.recycled(self, before: Region, page: Int) -> Bool {
   identical(@mapped, before.mapped.without(page))
     and @free_count == before.free_count + 1
     and @only_changed(before, page)
@@ -330,7 +330,7 @@ pub fn Region.remove_block(edit self, frame: u32, slot: Int, address: ProofOnly<
   spec page = address / page_size
   spec removed = (old self).extent_at(address) else Extent { start: 0, size: 0, end: 0, made_at: 0 }
 
-  proved require @is_record_of(address, frame, slot) and @extent_at(address) is not none
+  proved require @is_in_slot(address, frame, slot) and @extent_at(address) is not none
   claim @only_marked(old self, page)
   claim if @group_on(page) is none { not @is_held(page) }
   claim every other: Int {
@@ -343,20 +343,20 @@ pub fn Region.remove_block(edit self, frame: u32, slot: Int, address: ProofOnly<
 }
 
 // Whether that's the frame and the slot that the address is in.
-pub spec fn Region.is_record_of(self, address: Int, frame: u32, slot: Int) -> Bool {
+pub spec fn Region.is_in_slot(self, address: Int, frame: u32, slot: Int) -> Bool {
   address >= 0
     and @mapped.get(address / page_size) == frame
     and slot == @layouts[frame].slot_at(address % page_size)
 }
 
 // Returns the live block whose slot has that address, given the frame behind the address's page.
-pub inline fn Region.block_at(self, frame: u32, address: Int) -> Block? {
+pub inline fn Region.find_block(self, frame: u32, address: Int) -> Block? {
   proved require address >= 0 and @mapped.get(address / page_size) == frame
   claim (result is none) == (@extent_at(address) is none)
   claim if result is some(block) and @extent_at(address) is some(extent) {
     block.start == extent.start
       and block.size == extent.size
-      and @is_record_of(address, block.frame, block.slot)
+      and @is_in_slot(address, block.frame, block.slot)
   }
 
   claim if result is some(block) { block.frame < @capacity() and 0 <= block.slot < max_slots }
@@ -445,7 +445,7 @@ inline fn Region.block_in(self, frame: u32, slot: Int) -> Block? {
 // Where a live block was made.
 pub fn Region.place_of(self, block: Block) -> Place {
   claim every address: Int {
-    if @is_record_of(address, block.frame, block.slot) and @extent_at(address) is some(extent) {
+    if @is_in_slot(address, block.frame, block.slot) and @extent_at(address) is some(extent) {
       result == extent.made_at
     }
   }
@@ -455,7 +455,7 @@ pub fn Region.place_of(self, block: Block) -> Place {
 
 // The address just past a live block's padding.
 pub fn Region.end_of(self, block: Block) -> Int {
-  claim if @is_record_of(block.start, block.frame, block.slot)
+  claim if @is_in_slot(block.start, block.frame, block.slot)
       and @extent_at(block.start) is some(extent)
       and (extent.start, extent.size) == (block.start, block.size) {
     result == extent.end

@@ -15,13 +15,13 @@ test "a block is found from anywhere in its slot, until it's removed" {
   frame = region.take_for_group(group_of(40, :short), 0x5000)
   region.add_block(frame, 0x5030, 40, 7)
   block = Block { start: 0x5030, size: 40, frame, slot: 1 }
-  expect region.block_at(frame, 0x5030) == block and region.block_at(frame, 0x505f) == block
-  expect region.block_at(frame, 0x502f) is none and region.block_at(frame, 0x5060) is none
+  expect region.find_block(frame, 0x5030) == block and region.find_block(frame, 0x505f) == block
+  expect region.find_block(frame, 0x502f) is none and region.find_block(frame, 0x5060) is none
   expect not region.is_empty(frame)
   expect region.place_of(block) == 7 and region.end_of(block) == 0x5060
 
   region.remove_block(frame, block.slot, proof_only(block.start))
-  expect region.block_at(frame, 0x5030) is none and region.is_empty(frame)
+  expect region.find_block(frame, 0x5030) is none and region.is_empty(frame)
 }
 
 test "a recycled frame comes back zeroed" {

@@ -21,7 +21,7 @@ inline fn OnceHeap.allocate_small(edit self, size: SmallSize, lifetime: Lifetime
   claim @moved_on(old self)
 
   group = group_of(size, lifetime)
-  if @space.open_page(group) is none { @open_page(group) }
+  if @space.open_page(group) is none { @open_new_page(group) }
   spec opened = self
   start = @space.take_slot(group)
   @region.add_block(@open_frames[group], start, size, @place)
@@ -85,7 +85,7 @@ fn OnceHeap.allocate_large(edit self, size: Int) -> Int {
   start
 }
 
-fn OnceHeap.open_page(edit self, group: Group) {
+fn OnceHeap.open_new_page(edit self, group: Group) {
   proved require @space.open_page(group) is none
   claim if succeeds { @space.floor(group) == (old @space).floor(group) }
   claim if succeeds { @space.next_page == old @space.next_page + 1 }

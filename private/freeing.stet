@@ -70,7 +70,7 @@ fn OnceHeap.free_large(edit self, block: Block) {
 fn recycle(edit table: PageTable, edit region: Region, page: Page) {
   proved require are_in_step(table, region, region.capacity())
   proved require region.mapped.has(page) and not region.is_held(page)
-  claim are_in_step(table, region, (old region).capacity()) and region.released(old region, page)
+  claim are_in_step(table, region, (old region).capacity()) and region.recycled(old region, page)
 
   region.recycle(table.unmap(page), proof_only(page))
 }

@@ -5,7 +5,7 @@ inline fn OnceHeap.find_block(self, address: Int) -> Block? {
   claim if result is some(block) { @is_found(block, address) } else { @block_at(address) is none }
 
   if address < 0 { return none }
-  @region.block_at(try @table.frame_of(address / page_size), address)
+  @region.find_block(try @table.frame_of(address / page_size), address)
 }
 
 inline fn OnceHeap.live_block(self, address: Address) -> Block {

@@ -9,7 +9,7 @@ spec fn are_in_step(table: PageTable, region: Region, page_count: Int) -> Bool {
 }
 
 // Only a page that has been handed out is mapped, and each open page is mapped for its group.
-spec fn are_placed(space: AddressSpace, region: Region, open_frames: [u32; group_count]) -> Bool {
+spec fn are_mapped(space: AddressSpace, region: Region, open_frames: [u32; group_count]) -> Bool {
   (every page, _ in region.mapped { page < space.next_page }) and every group in 0..group_count {
     if space.open_page(group) is some(page) {
       region.mapped.get(page) == open_frames[group] and region.group_on(page) == group
@@ -60,12 +60,12 @@ spec fn is_page_same(region: Region, before: Region, page: Int) -> Bool {
     and region.is_held(page) == before.is_held(page)
 }
 
-// Whether that's the live block which has the address, with its record on that address's page.
+// Whether that's the live block which has the address, with its mark on that address's page.
 spec fn OnceHeap.is_found(self, block: Block, address: Int) -> Bool {
   @block_at(address) is some(extent)
     and block.start == extent.start
     and block.size == extent.size
-    and @region.is_record_of(address, block.frame, block.slot)
+    and @region.is_in_slot(address, block.frame, block.slot)
 }
 
 spec fn OnceHeap.has_same_blocks(self, before: OnceHeap) -> Bool {

@@ -1,7 +1,8 @@
 // How a PageTable's leaves and chains stand for its map of pages.
 part of page_table
 
-// A leaf's place in a chain, which is a bucket's or else the spare chain. Ranks fall along a chain.
+// A leaf's position in a chain, which is a bucket's or else the spare chain. Ranks fall along a
+// chain.
 spec data Link { chain: Int, rank: Int }
 
 const spare_chain = -1

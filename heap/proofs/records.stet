@@ -1,7 +1,7 @@
 // How the rings and chains of Records stand for each place's recent blocks.
 part of records
 
-// A record's place in its bucket's chain. Ranks fall along a chain, and a blank is in none.
+// A record's position in its bucket's chain. Ranks fall along a chain, and a blank is in none.
 spec data Link { chain: Int, rank: Int }
 
 spec fn unlinked(count: Int) -> [Link] {

@@ -1,4 +1,4 @@
-// How a Region's records stand for its live blocks.
+// How a Region's layouts and marks stand for its live blocks.
 part of region
 
 // A frame is at a position in the stack of free frames, or is behind a virtual page.
