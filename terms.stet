@@ -171,9 +171,7 @@ pub spec fn OnceHeap.recent(self, place: Int, age: Int) -> Record? { @records.re
 
 // Whether that's a true record of the block, if it was freed at that place.
 pub spec fn is_record_of(record: Record, block: Extent, freed_at: Int) -> Bool {
-  (record.start, record.size, record.end) == (block.start, block.size, block.end)
-    and record.made_at == block.made_at
-    and record.freed_at == freed_at
+  block.matches(record) and record.freed_at == freed_at
 }
 
 // Whether the block which started there is now the current place's newest record, and the only

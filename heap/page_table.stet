@@ -5,6 +5,7 @@
 // would get deeper as the heap aged, and each old page would hold on to a whole branch.
 import ./addresses { Page, page_limit }
 import ./memory { resident_list }
+import ./proofs/chains { Link, is_in, leads_to, moved_to_front }
 
 part proofs/page_table
 

@@ -6,6 +6,7 @@
 // holds its block. An address is in just one run of each length, so there are few keys to try.
 import ./memory { resident_list }
 import ./places { PlaceCount }
+import ./proofs/chains { Link, is_in, leads_to, moved_to_front }
 
 part proofs/records
 
@@ -114,7 +115,7 @@ pub fn Records.add(edit self, record: Record) {
   if @rings[index] != blank { @forget(index) }
   @rings[index] = record
   bucket = record.bucket(@buckets.size)
-  @links = proof_only(linked(@links, index, bucket, @buckets[bucket]))
+  @links = proof_only(moved_to_front(@links, index, bucket, @buckets[bucket]))
   @next[index] = replace(edit @buckets[bucket], index)
   @oldest[place] = if position + 1 < @depth { position + 1 } else { 0 }
 }
@@ -169,7 +170,7 @@ fn Records.forget(edit self, index: Int) {
   claim terminates
 
   spec before = self
-  @links = proof_only(linked(@links, index, nothing, nothing))
+  @links = proof_only(moved_to_front(@links, index, nothing, nothing))
   bucket = replace(edit @rings[index], blank).bucket(@buckets.size)
   if @buckets[bucket] == index {
     @buckets[bucket] = @next[index]

@@ -17,13 +17,10 @@ spec fn are_mapped(space: AddressSpace, region: Region, open_frames: [u32; group
   }
 }
 
-// A live block's addresses are spent, and all of them lead to that block.
-spec fn are_whole(space: AddressSpace, region: Region) -> Bool {
+// A live block's addresses are spent.
+spec fn are_spent(space: AddressSpace, region: Region) -> Bool {
   every address: Int {
-    if region.extent_at(address) is some(block) {
-      space.is_spent(address)
-        and every inside in block.start..block.end { region.extent_at(inside) == block }
-    }
+    if region.extent_at(address) is not none { space.is_spent(address) }
   }
 }
 

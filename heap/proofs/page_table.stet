@@ -1,20 +1,8 @@
 // How a PageTable's leaves and chains stand for its map of pages.
 part of page_table
 
-// A leaf's position in a chain, which is a bucket's or else the spare chain. Ranks fall along a
-// chain.
-spec data Link { chain: Int, rank: Int }
-
+// Each leaf is in a bucket's chain, or else in this one.
 const spare_chain = -1
-
-spec fn is_in(links: [Link], index: Int, chain: Int) -> Bool {
-  0 <= index < links.size and links[index].chain == chain
-}
-
-// Of two leaves in one chain, whether a walk from the first will come to the second.
-spec fn leads_to(links: [Link], from: Int, to: Int) -> Bool {
-  0 <= from < links.size and 0 <= to < links.size and links[to].rank <= links[from].rank
-}
 
 // The real links visit all of each chain's leaves, in order of rank, and no others.
 spec fn are_chained(leaves: [Leaf], links: [Link], buckets: [u32], first_spare: u32) -> Bool {
@@ -86,12 +74,6 @@ spec fn are_filled(
 
 spec fn all_spare(count: Int) -> [Link] {
   range_list(0, count).map(index => Link { chain: spare_chain, rank: count - index })
-}
-
-// Puts a leaf in front of the one that's first in a chain.
-spec fn moved_to_front(links: [Link], index: Int, chain: Int, first: Int) -> [Link] {
-  rank = if 0 <= first < links.size { links[first].rank + 1 } else { 0 }
-  if 0 <= index < links.size { links.with_item_at(index, Link { chain, rank }) } else { links }
 }
 
 // Each leaf in use has a page of its own, which is why a spare is left whenever a frame is.

@@ -1,20 +1,9 @@
 // How the rings and chains of Records stand for each place's recent blocks.
 part of records
 
-// A record's position in its bucket's chain. Ranks fall along a chain, and a blank is in none.
-spec data Link { chain: Int, rank: Int }
-
+// A blank is in no chain, which its link gives as `nothing`.
 spec fn unlinked(count: Int) -> [Link] {
   range_list(0, count).map(_ => Link { chain: nothing, rank: 0 })
-}
-
-spec fn is_in(links: [Link], index: Int, chain: Int) -> Bool {
-  0 <= index < links.size and links[index].chain == chain
-}
-
-// Of two records in one chain, whether a walk from the first will come to the second.
-spec fn leads_to(links: [Link], from: Int, to: Int) -> Bool {
-  0 <= from < links.size and 0 <= to < links.size and links[to].rank <= links[from].rank
 }
 
 // The real links visit all of each chain's records, in order of rank, and no others.
@@ -58,12 +47,6 @@ spec fn are_in_rings(rings: [Record], depth: Int) -> Bool {
   every index, record in rings {
     record == blank or record.freed_at * depth <= index < (record.freed_at + 1) * depth
   }
-}
-
-// Puts a record in front of the one that's first in a chain.
-spec fn linked(links: [Link], index: Int, chain: Int, first: Int) -> [Link] {
-  rank = if 0 <= first < links.size { links[first].rank + 1 } else { 0 }
-  if 0 <= index < links.size { links.with_item_at(index, Link { chain, rank }) } else { links }
 }
 
 // All of a block's addresses are in its span.
