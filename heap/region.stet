@@ -25,6 +25,9 @@ const reciprocal_bits = 24
 // `group`.
 data Layout { start: Int, slot_size: Size, reciprocal: u32, live_count: u16, group: u8 }
 
+// Whether it's a large block's frame, and not a group's.
+spec fn Layout.is_large(self) -> Bool { @slot_size > max_small_size }
+
 // A live block, and where its mark is.
 pub data Block { start: Int, size: Int, frame: u32, slot: Int }
 
@@ -136,7 +139,7 @@ pub spec fn Region.byte_at(self, address: Int) -> u8 {
 // The group that a mapped page was taken for, unless it's a large block's.
 pub spec fn Region.group_on(self, page: Int) -> Int? {
   layout = @layouts[try @mapped.get(page)]
-  if layout.reciprocal == 0 { none } else { Int(layout.group) }
+  if layout.is_large() { none } else { Int(layout.group) }
 }
 
 // Whether the page is mapped, and has a live block.
@@ -461,13 +464,12 @@ pub fn Region.end_of(self, block: Block) -> Int {
     result == extent.end
   }
 
-  layout = @layouts[block.frame]
-  block.start
-    + if layout.reciprocal == 0 { block.size.round_up(page_size) } else { layout.slot_size }
+  slot_size = @layouts[block.frame].slot_size
+  block.start + if slot_size > max_small_size { block.size.round_up(page_size) } else { slot_size }
 }
 
 fn Layout.slot_of(self, address: Int) -> Int {
-  claim if @is_cut() and address >= 0 { result == @slot_at(address % page_size) }
+  claim if @is_valid() and address >= 0 { result == @slot_at(address % page_size) }
 
   ((address & (page_size - 1)) * @reciprocal) >> reciprocal_bits
 }

@@ -46,18 +46,18 @@ spec fn is_large_block_on(page: Int, start: Int, size: Int) -> Bool {
     and page_size <= start <= page * page_size < start + size <= page_limit * page_size
 }
 
-// Whether it's a large block's layout, or else a group's.
-spec fn Layout.is_cut(self) -> Bool {
-  @reciprocal == 0
-    or (@group < group_count
-      and @slot_size == slot_size_of(@group)
-      and @reciprocal == (1 << reciprocal_bits).ceil_div(@slot_size))
+// Whether its fields agree, as a large block's or else as a group's.
+spec fn Layout.is_valid(self) -> Bool {
+  if @is_large() { return @reciprocal == 0 }
+  @group < group_count
+    and @slot_size == slot_size_of(@group)
+    and @reciprocal == (1 << reciprocal_bits).ceil_div(@slot_size)
 }
 
 spec fn Layout.is_for(self, page: Int) -> Bool {
-  @is_cut()
+  @is_valid()
     and 1 <= page < page_limit
-    and if @reciprocal == 0 {
+    and if @is_large() {
       is_large_block_on(page, @start, @slot_size)
     } else {
       @start == page * page_size
@@ -66,7 +66,7 @@ spec fn Layout.is_for(self, page: Int) -> Bool {
 
 // Whether that slot can have a block with so much padding.
 spec fn Layout.can_hold(self, slot: Int, padding: Int) -> Bool {
-  if @reciprocal == 0 { return slot == 0 and padding == 0 }
+  if @is_large() { return slot == 0 and padding == 0 }
   0 <= slot < max_slots
     and (slot + 1) * @slot_size <= page_size
     and 0 <= padding <= min(@slot_size, max_padding)
@@ -74,7 +74,7 @@ spec fn Layout.can_hold(self, slot: Int, padding: Int) -> Bool {
 
 // The slot that has that offset in the page.
 spec fn Layout.slot_at(self, offset: Int) -> Int {
-  if @reciprocal == 0 or @slot_size == 0 { 0 } else { offset / @slot_size }
+  if @is_large() or @slot_size == 0 { 0 } else { offset / @slot_size }
 }
 
 spec fn extent_in(layout: Layout, marks: [u8], places: [u16], offset: Int) -> Extent? {
@@ -82,7 +82,7 @@ spec fn extent_in(layout: Layout, marks: [u8], places: [u16], offset: Int) -> Ex
   mark = marks.get(slot) else 0
   if mark == 0 { return none }
   start = layout.start + slot * layout.slot_size
-  room = if layout.reciprocal == 0 {
+  room = if layout.is_large() {
     layout.slot_size.ceil_div(page_size) * page_size
   } else {
     layout.slot_size
@@ -172,7 +172,7 @@ proof fn nothing_is_skipped(region: Region, frames: [u32], at: Int, from: Int, t
 
 // Where that slot begins, or the end of the layout's first page if that's sooner.
 spec fn Layout.edge(self, slot: Int) -> Int {
-  @start + min(slot * if @reciprocal == 0 { page_size } else { @slot_size }, page_size)
+  @start + min(slot * if @is_large() { page_size } else { @slot_size }, page_size)
 }
 
 // The only block that can start between two edges is the slot's own.
@@ -196,7 +196,7 @@ proof fn slot_adds_its_block(region: Region, frame: u32, slot: Int) {
   from = layout.edge(slot)
   to = layout.edge(slot + 1)
   is_live = region.marks[frame][slot] != 0
-  if layout.reciprocal == 0 {
+  if layout.is_large() {
     prove region.marks[frame][0] != 0
     extent = region.extent_at(page * page_size) else never
     prove every address in layout.start..layout.start + page_size {
