@@ -8,9 +8,8 @@ import ./groups {
 import ./memory { resident_list }
 import ./page_table { FrameCount }
 import ./places { Place }
-import ./records { Record, Records }
 
-part frame_order, proofs/frame_order, proofs/region
+part frame_order, recording, proofs/frame_order, proofs/region
 
 const max_slots = page_size / alignment
 
@@ -90,42 +89,6 @@ pub spec fn Region.has_whole_blocks(self) -> Bool {
     if @extent_at(address) is some(block) {
       every inside in block.start..block.end { @extent_at(inside) == block }
     }
-  }
-}
-
-// Whether those blocks are now that place's newest records, with the last of them first, and the
-// only other change is that the rest of that place's have aged by as many.
-pub spec fn were_recorded(
-  records: Records,
-  before: Records,
-  blocks: [Extent],
-  freed_at: Int,
-) -> Bool {
-  records.depth == before.depth
-    and records.ring_count() == before.ring_count()
-    and every place: Int {
-      every age in 0..records.depth {
-        if place != freed_at {
-          records.recent(place, age) == before.recent(place, age)
-        } else if age < blocks.size {
-          records.recent(place, age) is some(record)
-            and blocks[blocks.size - 1 - age].matches(record)
-            and record.freed_at == freed_at
-        } else {
-          records.recent(place, age) == before.recent(place, age - blocks.size)
-        }
-      }
-    }
-}
-
-pub spec fn Extent.matches(self, record: Record) -> Bool {
-  (@start, @size, @end) == (record.start, record.size, record.end) and @made_at == record.made_at
-}
-
-// Whether each address that has gained a record is a live block's.
-pub spec fn Region.explains_records(self, records: Records, before: Records) -> Bool {
-  every address: Int {
-    if records.covers(address) { before.covers(address) or @extent_at(address) is not none }
   }
 }
 
@@ -378,62 +341,6 @@ pub fn Region.each_block(self, visit: fn(Block)) {
     for slot in 0..max_slots {
       if @block_in(frame, slot) is some(block) { visit(block) }
     }
-  }
-}
-
-// Records each live block as freed at that place, lowest address first, but doesn't remove any.
-pub fn Region.record_all(edit self, edit records: Records, freed_at: Place) {
-  proved require @has_whole_blocks() and freed_at < records.ring_count()
-  claim were_recorded(records, old records, (old self).blocks(), freed_at)
-  claim (old self).explains_records(records, old records)
-  claim never panics
-  claim terminates
-
-  // Above its top, the stack of free frames has a spare position for each frame that's in use.
-  proof held_frames_are_mapped(self)
-  count = line_up(edit @free_frames[@free_count..], @layouts)
-  @record_line(@free_frames[@free_count..@free_count + count], edit records, freed_at)
-}
-
-fn Region.record_line(self, frames: [u32], edit records: Records, freed_at: Place) {
-  proved require @has_whole_blocks() and freed_at < records.ring_count()
-  proved require is_line_of(frames, @layouts)
-  claim were_recorded(records, old records, @blocks(), freed_at)
-  claim @explains_records(records, old records)
-
-  spec before = records
-  var done = 0  // Every block that starts below this address has been recorded.
-  for at, frame in frames {
-    invariant 0 <= done <= page_limit * page_size and done % page_size == 0
-    invariant were_recorded(records, before, @blocks_below(done), freed_at)
-    invariant @explains_records(records, before)
-    invariant every earlier in 0..at { @layouts[frames[earlier]].start < done }
-
-    start = @layouts[frame].start
-    if start < done { continue }  // A large block is in each of its frames.
-    proof nothing_is_skipped(self, frames, at, done, start)
-    for slot in 0..max_slots {
-      invariant were_recorded(records, before, @blocks_below(@layouts[frame].edge(slot)), freed_at)
-      invariant @explains_records(records, before)
-
-      proof slot_adds_its_block(self, frame, slot)
-      if @block_in(frame, slot) is some(block) { records.add(@record_of(block, freed_at)) }
-    }
-
-    done = start + page_size
-  }
-
-  proof nothing_is_skipped(self, frames, frames.size, done, page_limit * page_size)
-}
-
-// The record that a live block would leave, if it was freed at that place.
-pub inline fn Region.record_of(self, block: Block, freed_at: Place) -> Record {
-  Record {
-    start: block.start,
-    size: block.size,
-    end: @end_of(block),
-    made_at: u16(@place_of(block)),
-    freed_at: u16(freed_at),
   }
 }
 
