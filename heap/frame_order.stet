@@ -1,29 +1,56 @@
-// Puts frames in order of address without taking any memory, so that a clear can't run out of it.
+// Finds the frames that a walk has to visit, and puts them in order of address.
+//
+// There are two ways. The list and the report mustn't change the heap, but may take memory, so they
+// sort a list of their own with the prelude's fast sort. A clear may change the heap, but mustn't
+// take memory, so it uses room that the region has to spare, and a slower sort.
 part of region
 
-// Puts the frames that have a live block at the front of `line`, lowest start first, and returns
-// how many there are.
-fn line_up(edit line: [u32], layouts: [Layout]) -> Size {
-  proved require layouts.count(layout => layout.live_count > 0) <= line.size
+// Returns the frames that have a live block, lowest start first.
+fn frames_in_order(layouts: [Layout]) -> List<u32> {
   proved require layouts.size <= 0xffff_ffff
-  claim result <= line.size and is_line_of(line[..result], layouts)
+  claim is_walk_order(result, layouts)
+
+  var frames = List.filled(layouts.size, u32(0))
+  count = find_held_frames(edit frames, layouts)
+  frames.truncate(count)
+  frames.sort_by_int(frame => layouts[frame].start)
+  frames
+}
+
+// Puts the same frames at the front of `room`, and returns how many there are.
+fn put_frames_in_order(edit room: [u32], layouts: [Layout]) -> Size {
+  proved require layouts.count(layout => layout.live_count > 0) <= room.size
+  proved require layouts.size <= 0xffff_ffff
+  claim result <= room.size and is_walk_order(room[..result], layouts)
+  claim never panics
+  claim terminates
+
+  count = find_held_frames(edit room, layouts)
+  sort_by_start(edit room[..count], layouts)
+  count
+}
+
+// Puts the frames that have a live block at the front of `frames`, and returns how many there are.
+fn find_held_frames(edit frames: [u32], layouts: [Layout]) -> Size {
+  proved require layouts.count(layout => layout.live_count > 0) <= frames.size
+  proved require layouts.size <= 0xffff_ffff
+  claim result <= frames.size and are_held_frames(frames[..result], layouts)
   claim never panics
   claim terminates
 
   var count = 0
   for frame, layout in layouts {
     invariant count == layouts[..frame].count(other => other.live_count > 0)
-    invariant every at in 0..count { line[at] < frame and layouts[line[at]].live_count > 0 }
+    invariant every at in 0..count { frames[at] < frame and layouts[frames[at]].live_count > 0 }
     invariant every other in 0..frame {
-      if layouts[other].live_count > 0 { line[..count].has(u32(other)) }
+      if layouts[other].live_count > 0 { frames[..count].has(u32(other)) }
     }
 
     if layout.live_count == 0 { continue }
-    line[count] = u32(frame)
+    frames[count] = u32(frame)
     count += 1
   }
 
-  sort_by_start(edit line[..count], layouts)
   count
 }
 

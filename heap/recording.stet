@@ -59,39 +59,12 @@ pub fn Region.record_all(edit self, edit records: Records, freed_at: Place) {
   claim never panics
   claim terminates
 
-  // Above its top, the stack of free frames has a spare position for each frame that's in use.
-  proof held_frames_are_mapped(self)
-  count = line_up(edit @free_frames[@free_count..], @layouts)
-  @record_line(@free_frames[@free_count..@free_count + count], edit records, freed_at)
-}
-
-fn Region.record_line(self, frames: [u32], edit records: Records, freed_at: Place) {
-  proved require @has_whole_blocks() and freed_at < records.ring_count()
-  proved require is_line_of(frames, @layouts)
-  claim were_recorded(records, old records, @blocks(), freed_at)
-  claim @explains_records(records, old records)
-
   spec before = records
-  var done = 0  // Every block that starts below this address has been recorded.
-  for at, frame in frames {
-    invariant 0 <= done <= page_limit * page_size and done % page_size == 0
-    invariant were_recorded(records, before, @blocks_below(done), freed_at)
+  count = @order_frames_in_stack()
+  @walk(@free_frames[@free_count..@free_count + count], (block, reached) => {
+    invariant were_recorded(records, before, @blocks_below(reached), freed_at)
     invariant @explains_records(records, before)
-    invariant every earlier in 0..at { @layouts[frames[earlier]].start < done }
 
-    start = @layouts[frame].start
-    if start < done { continue }  // A large block is in each of its frames.
-    proof nothing_is_skipped(self, frames, at, done, start)
-    for slot in 0..max_slots {
-      invariant were_recorded(records, before, @blocks_below(@layouts[frame].edge(slot)), freed_at)
-      invariant @explains_records(records, before)
-
-      proof slot_adds_its_block(self, frame, slot)
-      if @block_in(frame, slot) is some(block) { records.add(@record_of(block, freed_at)) }
-    }
-
-    done = start + page_size
-  }
-
-  proof nothing_is_skipped(self, frames, frames.size, done, page_limit * page_size)
+    records.add(@record_of(block, freed_at))
+  })
 }

@@ -1,6 +1,9 @@
 // The fixed region of real bytes, cut into frames of one page each, with a mark for each slot that
 // holds a live block. The marks are kept apart from the bytes, where no write to a block can reach
 // them.
+//
+// This file is about frames and slots. walk.stet visits the live blocks in order of address, and
+// recording.stet makes their records.
 import ./addresses { page_limit }
 import ./groups {
   Group, alignment, group_count, is_slot, max_padding, max_small_size, page_size, slot_size_of,
@@ -9,7 +12,7 @@ import ./memory { resident_list }
 import ./page_table { FrameCount }
 import ./places { Place }
 
-part frame_order, recording, proofs/frame_order, proofs/region
+part frame_order, recording, walk, proofs/frame_order, proofs/region, proofs/walk
 
 const max_slots = page_size / alignment
 
@@ -67,20 +70,6 @@ pub spec fn Region.extent_at(self, address: Int) -> Extent? {
   frame = try @mapped.get(address / page_size)
   places = if @has_places { @places[frame][..] } else { [] }
   extent_in(@layouts[frame], @marks[frame], places, address % page_size)
-}
-
-// The live blocks, lowest address first.
-pub spec fn Region.blocks(self) -> [Extent] { @blocks_below(page_limit * page_size) }
-
-// Those that start below `end`.
-pub spec fn Region.blocks_below(self, end: Int) -> [Extent] {
-  if end <= 0 { return [] }
-  lower = @blocks_below(end - 1)
-  if @extent_at(end - 1) is some(block) and block.start == end - 1 {
-    lower + [block]
-  } else {
-    lower
-  }
 }
 
 // Whether all of each live block's addresses lead to that block.
@@ -328,20 +317,6 @@ pub inline fn Region.find_block(self, frame: u32, address: Int) -> Block? {
   claim if result is some(block) { block.frame < @capacity() and 0 <= block.slot < max_slots }
 
   @block_in(frame, @layouts[frame].slot_of(address))
-}
-
-// Visits each live block once, lowest address first. It goes by the frames and not the pages, since
-// there are more and more pages as the heap ages.
-pub fn Region.each_block(self, visit: fn(Block)) {
-  var frames = List.filled_by(@layouts.size, frame => u32(frame))
-  frames.retain(frame => not @is_empty(frame))
-  frames.sort_by_int(frame => @layouts[frame].start)
-  frames.dedup_by(frame => @layouts[frame].start)  // A large block is in each of its frames.
-  for frame in frames {
-    for slot in 0..max_slots {
-      if @block_in(frame, slot) is some(block) { visit(block) }
-    }
-  }
 }
 
 inline fn Region.block_in(self, frame: u32, slot: Int) -> Block? {

@@ -34,14 +34,16 @@ test "a recycled frame comes back zeroed" {
 }
 
 // The starts are from a small range, so that there are ties, as a large block's frames are.
-test "the frames that have a live block are lined up by their starts" (frames: List<(u8, Bool)>) {
+test "the frames that have a live block are put in order, in both ways" (frames: List<(u8, Bool)>) {
   layouts = frames.map(((start, is_live)) => {
     Layout { start: start % 32, slot_size: 0, reciprocal: 0, live_count: u16(is_live), group: 0 }
   })
 
   live = List.filled_by(frames.size, frame => u32(frame)).filter(frame => frames[frame].1)
-  var line = List.filled(live.size + each(0, 1), u32(0))
-  expect line_up(edit line, layouts) == live.size
-  expect line[..live.size].sorted() == live
-  expect line[..live.size].map(frame => layouts[frame].start).is_sorted()
+  var room = List.filled(live.size + each(0, 1), u32(0))
+  expect put_frames_in_order(edit room, layouts) == live.size
+  for ordered in [copy room[..live.size], frames_in_order(layouts)] {
+    expect ordered.sorted() == live
+    expect ordered.map(frame => layouts[frame].start).is_sorted()
+  }
 }

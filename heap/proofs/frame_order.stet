@@ -2,14 +2,17 @@
 part of region
 
 // Whether those are just the frames that have a live block, lowest start first.
-spec fn is_line_of(frames: [u32], layouts: [Layout]) -> Bool {
+spec fn is_walk_order(frames: [u32], layouts: [Layout]) -> Bool {
+  are_held_frames(frames, layouts) and are_in_order(frames, layouts)
+}
+
+spec fn are_held_frames(frames: [u32], layouts: [Layout]) -> Bool {
   (every frame in frames { frame < layouts.size and layouts[frame].live_count > 0 })
     and (every frame, layout in layouts {
       if layout.live_count > 0 {
         any at in 0..frames.size { frames[at] == frame }
       }
     })
-    and are_in_order(frames, layouts)
 }
 
 spec fn are_frames(frames: [u32], layouts: [Layout]) -> Bool {
