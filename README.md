@@ -1,56 +1,75 @@
 # onceheap
 
-A heap for a teaching runtime, where a stale reference fails the same way every time. It never repeats an address, so any use of a freed block is refused, however much later it comes. The memory behind dead blocks is still recycled, so a small region can serve a program that runs for a long time.
+This is a heap for a teaching runtime, such as one that runs children's programs in a coding club. An ordinary heap gives a freed block's address to a later block, so a program with a stale reference may work on one run and not on the next. This heap never repeats an address, so it refuses every use of a freed block, however much later that comes. It still recycles the memory behind dead blocks, so a small heap can serve a program that runs for a long time.
 
-Add it to a Stet project with `stet add PATH/TO/THIS/FOLDER club/onceheap`, and then:
+## Using it from a runtime
+
+Add it to your Stet project with `stet add PATH/TO/THIS/FOLDER club/onceheap`. This small runtime runs a child's program twice, and explains its two mistakes. It sets a *place* before each line of that program. A place is any number that you pick, and the heap uses it to say where a block was made or freed.
 
 ```stet
-import club/onceheap { OnceHeap }
+import club/onceheap { AccessError, OnceHeap }
 
-fn main() {
-  var heap = OnceHeap.new(16)  // 16 pages of 4,096 bytes.
+// Lines are numbered from 1, so this place is no line of the child's program.
+const clearing_place = 0
+
+// This stands for the child's program. Line 2 leaks, and line 4 uses a stale reference.
+fn run(edit heap: OnceHeap) {
+  heap.set_place(1)
   score = heap.allocate(8, :short)
   heap.store_int(score, 0, 42)
-  Console.print("{heap.load_int(score, 0)}")  // 42
+  Console.print("The score is {heap.load_int(score, 0)}")
 
+  heap.set_place(2)
+  for _ in 0..400 { _ = heap.allocate(100, :short) }
+
+  heap.set_place(3)
   heap.free(score)
-  _ = heap.allocate(8, :short)  // This gets a new address.
-  _ = heap.load_int(score, 0) catch e {
-    Console.print("{e}")  // address 0x1000 is dead: whatever was there has been freed
-    return
-  }
+
+  heap.set_place(4)
+  heap.store_int(score, 0, 43)
 }
-```
-
-## Finding the line to blame
-
-A *place* is a number that your runtime picks, such as a line of the child's program. Set it as the program runs, and the heap can say where a block was made and freed, and which places are holding its pages.
-
-```stet
-import club/onceheap { OnceHeap }
 
 fn main() {
+  // It has 16 pages of 4,096 bytes, and remembers the last 4 frees at each of 100 places.
   var heap = OnceHeap.new(16, place_count: 100, depth: 4)
-  heap.set_place(3)
-  score = heap.allocate(8, :short)
-  heap.set_place(7)
-  heap.free(score)
 
-  // A stale reference. This prints
-  // the block of 8 bytes at 0x1000 was made at place 3, and freed at place 7
-  _ = heap.load_int(score, 0) catch e {
-    if e is :dead(address) { Console.print("{heap.describe(address)}") }
-  }
+  for number in 1..=2 {
+    Console.print("Run {number}")
+    run(edit heap) catch e {
+      Console.print("Oops at line {heap.place}: {e}")
+      if e is AccessError(:dead(address)) { Console.print("  {heap.describe(address)}") }
+    }
 
-  // A leak. This prints
-  // line 9 left 50 blocks on 2 pages
-  heap.set_place(9)
-  for _ in 0..50 { _ = heap.allocate(100, :short) }
-  for row in heap.report() {
-    Console.print("line {row.place} left {row.blocks} blocks on {row.pages} pages")
+    for row in heap.report() {
+      Console.print("Line {row.place} left {row.blocks} blocks on {row.pages} pages")
+    }
+
+    heap.set_place(clearing_place)  // Otherwise the child's last line is blamed for these frees.
+    heap.clear()
   }
 }
 ```
+
+It prints this:
+
+```text
+Run 1
+The score is 42
+Oops at line 4: address 0x1000 is dead: whatever was there has been freed
+  the block of 8 bytes at 0x1000 was made at place 1, and freed at place 3
+Line 2 left 400 blocks on 12 pages
+Run 2
+The score is 42
+Oops at line 4: address 0xe000 is dead: whatever was there has been freed
+  the block of 8 bytes at 0xe000 was made at place 1, and freed at place 3
+Line 2 left 400 blocks on 12 pages
+```
+
+Without the clear, the second run would be out of memory. With it, each run has as much room as on a new heap. Keep one heap for all the runs, since a clear gives no addresses back, and so a reference from an earlier run is caught too.
+
+demo/main.stet is a longer example, with a linked list. Run it with `stet build demo/main.stet -o tmp/demo && tmp/demo`.
+
+## Records and clearing
 
 For each place, the heap remembers the last `depth` blocks that were freed there. Only a further free at the same place drops a record, so a busy loop can't push out another line's. A record holds no page.
 
@@ -71,41 +90,6 @@ For each place, the heap remembers the last `depth` blocks that were freed there
 | A depth above 0 | 48 bytes for each of its `place_count * depth` records, and 8 for each place |
 
 So 1,000 places with a depth of 10 take 488,000 bytes, and 16 pages add 8,192. The list and the report are ordinary lists of your program's, and take nothing from the region, so they work on a full heap.
-
-demo/main.stet is a longer example, with a stale pointer in a linked list and a leak that fills the heap. Build and run it with `stet build demo/main.stet -o tmp/demo && tmp/demo`.
-
-## Running it again
-
-Blocks that a program leaves behind would pile up from run to run. Report them, and then call `clear`, and the next run has as much room as on a new heap.
-
-```stet
-import club/onceheap { OnceHeap }
-
-// Lines are numbered from 1, so this place is no line of the child's program.
-const clearing_place = 0
-
-// The child's program, whose line 9 leaks.
-fn run(edit heap: OnceHeap) {
-  heap.set_place(9)
-  for _ in 0..100 { _ = heap.allocate(100, :short) }
-}
-
-fn main() {
-  var heap = OnceHeap.new(16, place_count: 100, depth: 4)
-
-  // Without the clear, the sixth run would be out of memory. With it, each prints a line like
-  // run 1: line 9 left 100 blocks on 3 pages
-  for number in 1..=10 {
-    run(edit heap) catch e { Console.print("Oops: {e}") }
-    for row in heap.report() {
-      Console.print("run {number}: line {row.place} left {row.blocks} blocks on {row.pages} pages")
-    }
-
-    heap.set_place(clearing_place)  // Otherwise the child's last line gets the blame.
-    heap.clear()
-  }
-}
-```
 
 A clear gives no addresses back, so each run gets new ones, and a reference from an earlier run fails as `:dead`. It keeps the records too. Its blocks are freed lowest address first, at the current place, so the highest `depth` of them are remembered there, and push out that place's older records. To tell them from the program's own frees, set aside a place for clearing, and set it first, as the example does.
 

@@ -1,8 +1,10 @@
 #!/bin/sh
-# Builds the README's clearing example, and runs it as shown and then with another child's program.
+# Checks that each example in the README prints what the README says, and then runs the first with
+# another child's program.
 set -eu
 
 dir=tmp/readme
+rm -rf $dir
 mkdir -p $dir
 status=0
 
@@ -13,17 +15,29 @@ check() {
   fi
 }
 
-sed -n '/^## Running it again/,/^```$/p' README.md \
-  | sed '1,/^```stet/d; $d; s|club/onceheap|onceheap|' > $dir/shown.stet
-stet build $dir/shown.stet --dev --quiet -o $dir/shown
-check "The example" "$($dir/shown)" \
-  "$(for run in 1 2 3 4 5 6 7 8 9 10; do echo "run $run: line 9 left 100 blocks on 3 pages"; done)"
+# Takes LANGUAGE N, and prints the README's Nth fenced block in that language.
+fenced() {
+  awk -v language="$1" -v wanted="$2" '
+    /^```/ { is_inside = $1 == "```" language && ++count == wanted; next }
+    is_inside
+  ' README.md
+}
 
-# This child's program takes the place of `run`, and the example's `main` stays as it is. It's given
-# its last line, and how many blocks to leak there. Its later runs print the records that the first
-# run and its clear left.
+# The Nth block of text is the Nth example's output. Only the import changes, since the package has
+# no scope in its own folder.
+for number in $(seq "$(grep -c '^```stet' README.md)"); do
+  example=$dir/example$number
+  fenced stet $number | sed 's|club/onceheap|onceheap|' > $example.stet
+  stet build $example.stet --dev --quiet -o $example
+  output=$($example)
+  check "Example $number" "$output" "$(fenced text $number)"
+done
+
+# This child's program replaces `run`, and the example's `main` stays as it is. It's given its last
+# line, and how many blocks to leak there. Its second run prints the records that the first run and
+# its clear left.
 {
-  sed '/^fn run(/,/^}/d' $dir/shown.stet
+  sed '/^fn run(/,/^}/d' $dir/example1.stet
   cat <<'END'
 
 fn run(edit heap: OnceHeap) {
