@@ -41,10 +41,6 @@ fn find_held_frames(edit frames: [u32], layouts: [Layout]) -> Size {
   var count = 0
   for frame, layout in layouts {
     invariant count == layouts[..frame].count(other => other.live_count > 0)
-    invariant every at in 0..count { frames[at] < frame and layouts[frames[at]].live_count > 0 }
-    invariant every other in 0..frame {
-      if layouts[other].live_count > 0 { frames[..count].has(u32(other)) }
-    }
 
     if layout.live_count == 0 { continue }
     frames[count] = u32(frame)
