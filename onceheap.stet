@@ -63,7 +63,8 @@ pub unique type OnceHeap {
 }
   claim are_in_step(@table, @region, @page_count)
   claim are_mapped(@space, @region, @open_frames)
-  claim are_spent(@space, @region) and @region.has_whole_blocks()
+  claim @region.has_whole_blocks()
+  claim are_spent(@space, @region)
   claim @place < @place_count and @region.has_places == (@place_count > 1)
   claim @records.depth == 0 or @records.ring_count() == @place_count
 
